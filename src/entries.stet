@@ -1,0 +1,68 @@
+// An entry is one row of an export. This module says when two entries need the same space.
+import unicode
+
+pub type Face = front | rear
+pub type Depth = half | full
+
+// A rack unit, counted from 1 at the bottom of the rack.
+pub type Unit = Int where it >= 1
+
+// The units from `bottom` to `top`, including both.
+pub data Span { bottom: Unit, top: Unit } where bottom <= top
+
+// Returns none if there's no such span.
+pub fn Span.from_position(position: Int, height: Int) -> Span? {
+  claim (result is not none)
+    == (position >= 1 and height >= 1 and position + height - 1 <= Int.max_value())
+  claim if result is some(span) {
+    span.bottom == position and span.top - span.bottom + 1 == height
+  }
+
+  if position < 1 or height < 1 { return none }
+  Span { bottom: position, top: try position.checked_add(height - 1) }
+}
+
+pub fn Span.intersects(self, other: Span) -> Bool { @bottom <= other.top and other.bottom <= @top }
+
+// The name of a site, a rack or an asset tag. It's shown as it was written, and compared by `key`.
+pub type Name { pub readonly written: Text, pub readonly key: Text }
+
+pub fn Name.new(written: Str) -> Name { Name { written, key: unicode.name_key(written) } }
+
+pub data Entry {
+  line: Size,
+  site: Name,
+  rack: Name,
+  tag: Name?,
+  span: Span,
+  face: Face,
+  depth: Depth,
+}
+
+// Two sites may each have a rack with the same name.
+pub data RackId { site: Text, rack: Text }
+
+pub fn Entry.rack_id(self) -> RackId { RackId { site: @site.key, rack: @rack.key } }
+
+pub spec fn Entry.occupies(self, unit: Int, face: Face) -> Bool {
+  @span.bottom <= unit <= @span.top and (face == @face or @depth == :full)
+}
+
+// Whether two entries would need the same space if they were in one rack.
+pub fn Entry.collides_with(self, other: Entry) -> Bool {
+  // No unit of a face is given to two entries unnoticed, and there's no false alarm.
+  claim result == any unit: Int {
+    any face: Face { @occupies(unit, face) and other.occupies(unit, face) }
+  }
+
+  shares_face = @face == other.face or @depth == :full or other.depth == :full
+  collides = shares_face and @span.intersects(other.span)
+
+  spec lowest = max(@span.bottom, other.span.bottom)
+  spec shared_face = if @depth == :full { other.face } else { @face }
+  prove if collides {
+    @occupies(lowest, shared_face) and other.occupies(lowest, shared_face)
+  }
+
+  collides
+}

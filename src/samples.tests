@@ -1,0 +1,15 @@
+// Short ways to build values in tests.
+import ./entries { Depth, Entry, Face, Name, Span }
+
+// An entry in rack R1 of site AMS. An empty tag means that it has none.
+pub fn entry(line: Size, tag: Str, bottom: Int, top: Int, face: Face, depth: Depth) -> Entry {
+  Entry {
+    line,
+    site: Name("AMS"),
+    rack: Name("R1"),
+    tag: if tag.is_empty() { none } else { Name(tag) },
+    span: Span { bottom, top },
+    face,
+    depth,
+  }
+}
