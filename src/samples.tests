@@ -13,3 +13,8 @@ pub fn entry(line: Size, tag: Str, bottom: Int, top: Int, face: Face, depth: Dep
     depth,
   }
 }
+
+// The text of an export that has these rows, the first of which is on line 2.
+pub fn export(rows: [Str]) -> Text {
+  "site,rack,asset_tag,position,height,face,depth\n" + rows.map(row => "{row}\n").join("")
+}

@@ -1,0 +1,55 @@
+import tasks
+import ./samples { entry, export }
+
+test "each row is an entry" {
+  expect parse(export(["AMS,R1,A,10,2,front,full", "AMS,R1,,3,1,rear,half"]))
+    == [entry(2, "A", 10, 11, :front, :full), entry(3, "", 3, 3, :rear, :half)]
+  expect parse(export([])).is_empty()
+}
+
+// It has a byte-order mark, CR LF, blank rows, stray spaces, and a cell that takes two lines.
+const from_spreadsheet = "\u{feff}Depth,Face,Notes, Site ,Rack,Asset_Tag,Position,Height\r\n"
+  + "Full,FRONT,\"two,\r\nlines\", AMS ,R1,A\u{a0}, 10 ,2\r\n"
+  + "\r\n,,,,,,,\r\n"
+  + "half,rear,,AMS,R1,B,3,1"
+
+test "a spreadsheet's export is read, with the lines that an editor shows" {
+  expect parse(from_spreadsheet)
+    == [entry(2, "A", 10, 11, :front, :full), entry(6, "B", 3, 3, :rear, :half)]
+}
+
+fn refusal(text: Str) -> Text {
+  _ = parse(text) catch problem { return "{problem.line}: {problem.reason}" }
+  "accepted"
+}
+
+fn row_refusal(row: Str) -> Text { refusal(export(["AMS,R1,A,1,1,front,half", row])) }
+
+test row_refusal {
+  " ,R1,B,1,1,front,half"                     => "3: site is blank"
+  "AMS,,B,1,1,front,half"                     => "3: rack is blank"
+  "AMS,R1,B,0,1,front,half"                   => "3: position must be a whole number from 1 up"
+  "AMS,R1,B,1.5,1,front,half"                 => "3: position must be a whole number from 1 up"
+  "AMS,R1,B,1,-1,front,half"                  => "3: height must be a whole number from 1 up"
+  "AMS,R1,B,9223372036854775807,2,front,half" => "3: position and height are too large"
+  "AMS,R1,B,1,1,side,half"                    => "3: face must be front or rear"
+  "AMS,R1,B,1,1,front,"                       => "3: depth must be full or half"
+  "AMS,R1,B,1"                                => "3: a row has a different number of cells than the header"
+  "AMS,R1,\"B,1,1,front,half"                 => "3: a quote isn't closed"
+}
+
+test refusal {
+  ""            => "1: the header has no site column"
+  "site,rack,asset_tag,position,height,face\n" => "1: the header has no depth column"
+  "site,Site\n" => "1: two columns have the same name"
+}
+
+test "a damaged export doesn't hang or crash the parser" (position: u16, new_byte: u8?) {
+  var input = copy from_spreadsheet.bytes
+  index = Int(position) % input.size
+  if new_byte is some(byte) { input[index] = byte } else { input.truncate(index) }
+  _ = tasks.isolated(
+    limits: tasks.Limits { cpu: :total(1s), memory: 1 << 28 },
+    () => refusal(input.utf8_lossy()),
+  )
+}
