@@ -1,0 +1,60 @@
+// A device has one entry, or two if it's full depth and its export lists both of its faces.
+import ./entries { Entry }
+
+// If the device has two entries, `entry` is its front.
+pub type Device {
+  pub readonly file: Text,
+  pub readonly entry: Entry,
+  pub readonly rear: Entry? = none,
+}
+  // Joining two entries exempts them from the other checks, so nothing else may be joined.
+  claim if @rear is some(rear) {
+    @entry.face == :front
+      and rear.face == :rear
+      and @entry.depth == :full
+      and rear.depth == :full
+      and @entry.rack_id() == rear.rack_id()
+      and @entry.tag?.key == rear.tag?.key
+  }
+
+// Turns one file's entries into devices, in no particular order.
+pub fn assemble(file: Str, listed: [Entry]) -> List<Device> {
+  var devices = List<Device>()
+
+  // Faces that agree are joined first, so that two sound devices which share a tag and a rack
+  // aren't crossed with each other and reported as mismatched.
+  var unpaired = List<Entry>()
+  for _, group in listed.group_by(entry => (entry.rack_id(), entry.tag?.key, entry.span)) {
+    unpaired.append(pair_faces(file, group, edit devices))
+  }
+
+  unpaired.sort_by(entry => entry.line)
+  for (_, tag), group in unpaired.group_by(entry => (entry.rack_id(), entry.tag?.key)) {
+    // Without a tag, nothing says that entries at different positions are one device.
+    single = if tag is none { group } else { pair_faces(file, group, edit devices) }
+    for entry in single { devices.push(Device { file, entry }) }
+  }
+
+  devices
+}
+
+// Joins the first full-depth front with the first full-depth rear, the second with the second, and
+// so on. Returns the entries that are left.
+fn pair_faces(file: Str, group: [Entry], edit devices: List<Device>) -> List<Entry> {
+  proved require every a in group {
+    every b in group { a.rack_id() == b.rack_id() and a.tag?.key == b.tag?.key }
+  }
+
+  fronts = group.filter(entry => entry.depth == :full and entry.face == :front)
+  rears = group.filter(entry => entry.depth == :full and entry.face == :rear)
+  pairs = min(fronts.size, rears.size)
+  for i in 0..pairs {
+    devices.push(Device { file, entry: fronts[i], rear: rears[i] })
+  }
+
+  group.filter(entry => entry.depth == :half) + fronts[pairs..] + rears[pairs..]
+}
+
+pub fn Device.has_mismatched_faces(self) -> Bool {
+  @rear is some(rear) and rear.span != @entry.span
+}
