@@ -1,5 +1,5 @@
 // A device has one entry, or two if it's full depth and its export lists both of its faces.
-import ./entries { Entry }
+import ./entries { Entry, Unit }
 
 // If the device has two entries, `entry` is its front.
 pub type Device {
@@ -57,4 +57,22 @@ fn pair_faces(file: Str, group: [Entry], edit devices: List<Device>) -> List<Ent
 
 pub fn Device.has_mismatched_faces(self) -> Bool {
   @rear is some(rear) and rear.span != @entry.span
+}
+
+// Whether two devices would need the same space if they were in one rack. If a device's faces
+// disagree, either may be right, so both count.
+pub fn Device.conflicts_with(self, other: Device) -> Bool {
+  other.collides_with(@entry) or (@rear is some(rear) and other.collides_with(rear))
+}
+
+fn Device.collides_with(self, entry: Entry) -> Bool {
+  @entry.collides_with(entry) or (@rear is some(rear) and rear.collides_with(entry))
+}
+
+pub fn Device.lowest_unit(self) -> Unit {
+  if @rear is some(rear) { min(@entry.span.bottom, rear.span.bottom) } else { @entry.span.bottom }
+}
+
+pub fn Device.highest_unit(self) -> Unit {
+  if @rear is some(rear) { max(@entry.span.top, rear.span.top) } else { @entry.span.top }
 }
