@@ -76,3 +76,11 @@ pub fn Device.lowest_unit(self) -> Unit {
 pub fn Device.highest_unit(self) -> Unit {
   if @rear is some(rear) { max(@entry.span.top, rear.span.top) } else { @entry.span.top }
 }
+
+// Orders a rack's devices from the bottom up. No two have the same file and line, so there are no
+// ties for the order of arrival to decide.
+pub fn Device.order_in_rack(self) -> (Int, Str, Int) { (@lowest_unit(), @file, @entry.line) }
+
+pub fn Device.order_in_report(self) -> (Str, Str, (Int, Str, Int)) {
+  (@entry.site.key, @entry.rack.key, @order_in_rack())
+}

@@ -1,0 +1,48 @@
+import ./exports
+import ./samples { export }
+
+fn devices_of(file: Str, rows: [Str]) -> List<Device> {
+  devices.assemble(file, exports.parse(export(rows)))
+}
+
+fn findings_of(arrivals: [Device]) -> Findings {
+  var stock = Inventory.new()
+  for device in arrivals { stock.add(Frozen.of(device)) }
+  stock.findings()
+}
+
+fn place(device: Device) -> Text { "{device.file}:{device.entry.line}" }
+
+test "a duplicate tag is found once, with all of its devices" {
+  fra = devices_of("fra", ["FRA,R1,a,1,1,front,half", "FRA,R2,A,1,1,front,half"])
+  ams = devices_of("ams", ["AMS,R1,A,1,1,front,half", "AMS,R1,B,2,1,front,half"])
+  found = findings_of(fra + ams)
+  expect found.duplicates.size == 1
+  expect found.duplicates[0].devices.map(device => place(device)) == ["ams:2", "fra:2", "fra:3"]
+  expect found.overlaps.is_empty()
+}
+
+test "two faces of a device, and devices with no tag, aren't duplicates" {
+  rows = [
+    "AMS,R1,A,1,1,front,full", "AMS,R1,A,1,1,rear,full", "AMS,R1,,2,1,front,half",
+    "AMS,R1,,3,1,front,half",
+  ]
+  expect findings_of(devices_of("ams", rows)).is_empty()
+}
+
+test "a rack that two files describe is one rack" {
+  found = findings_of(
+    devices_of("b", ["ams,r1,B,1,1,front,half"]) + devices_of("a", ["AMS,R1,A,1,1,front,half"])
+  )
+  expect found.overlaps.map(pair => "{place(pair.lower)} {place(pair.upper)}") == ["a:2 b:2"]
+}
+
+test "mismatches are in order of rack" {
+  rows = [
+    "AMS,R2,A,1,1,front,full", "AMS,R2,A,2,1,rear,full", "AMS,R1,B,1,1,front,full",
+    "AMS,R1,B,2,1,rear,full",
+  ]
+  found = findings_of(devices_of("ams", rows))
+  expect found.mismatches.map(device => place(device)) == ["ams:4", "ams:2"]
+  expect found.duplicates.is_empty() and found.overlaps.is_empty()
+}
