@@ -1,0 +1,75 @@
+// Reads many exports at once. Each file's task sends its devices to the one task that owns the
+// inventory.
+import cli
+import cores
+import io
+import logging
+import tasks
+import server/mailbox
+import ./devices { Device }
+import ./exports
+import ./inventory { Inventory }
+import ./report { FailedFile, Report }
+
+// This bounds the open files and the text in memory. Further files wait for their turn.
+const files_at_once = 64
+
+// A file's devices arrive together, so a file that fails partway adds none.
+shared port Intake = mailbox.Mailbox<List<Frozen<Device>>, ()>
+
+pub fn run(files: [cli.File]) -> Report {
+  var stock = Inventory.new()
+  with Intake = mailbox.new() {
+    (_, outcomes) = tasks.all(
+      () => mailbox.serve(Intake, arrived => for device in arrived { stock.add(device) }),
+      () => {
+        outcomes = tasks.map(files, max_tasks: files_at_once, file => submit(file))
+        Intake.close()
+        outcomes
+      },
+    )
+
+    failed = outcomes.filter_map(outcome => outcome).sorted_by(failure => failure.file[..])
+    Report {
+      files_read: files.size - failed.size,
+      device_count: stock.device_count(),
+      findings: stock.findings(),
+      failed,
+    }
+  }
+}
+
+// Returns a bad file's failure as a value, since failing would cancel the other files' tasks.
+fn submit(file: cli.File) -> FailedFile? {
+  name = file.text()
+  logging.info("reading", [("file", "{name}")])
+  parsed = load(file) catch FailedFile(failure) {
+    logging.error("failed", [("file", "{name}"), ("reason", "{failure.reason}")])
+    return failure
+  }
+
+  count = parsed.size
+  mailbox.call(Intake, parsed)
+  logging.info("parsed", [("file", "{name}"), ("devices", "{count}")])
+  none
+}
+
+// Other threads do both the reading and the parsing, so a slow or large file holds up no other.
+fn load(file: cli.File) -> List<Frozen<Device>> {
+  name = file.text()
+  text = cores.without_blocking(() => io.read_text(file.path())) catch io.Error(problem) {
+    fail FailedFile { file: name, reason: "{problem.reason}" }
+  }
+
+  parsed = cores.compute(() => parse_devices(name, text)) catch problem {
+    fail FailedFile { file: name, reason: "line {problem.line}: {problem.reason}" }
+  }
+
+  parsed else panic("nothing cancels a parse, or gives it a deadline")
+}
+
+fn parse_devices(name: Str, text: Str) -> List<Frozen<Device>> {
+  var frozen = List<Frozen<Device>>()
+  for device in devices.assemble(name, exports.parse(text)) { frozen.push(Frozen.of(device)) }
+  frozen
+}
