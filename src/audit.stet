@@ -17,7 +17,8 @@ const files_at_once = 64
 // A file's devices arrive together, so a file that fails partway adds none.
 shared port Intake = mailbox.Mailbox<List<Frozen<Device>>, ()>
 
-pub fn run(files: [cli.File]) -> Report {
+pub fn run(named: [cli.File]) -> Report {
+  files = without_repeats(named)
   var stock = Inventory.new()
   with Intake = mailbox.new() {
     (_, outcomes) = tasks.all(
@@ -29,7 +30,8 @@ pub fn run(files: [cli.File]) -> Report {
       },
     )
 
-    failed = outcomes.filter_map(outcome => outcome).sorted_by(failure => failure.file[..])
+    // These are in the order of `files`, which is sorted, whichever finished first.
+    failed = outcomes.filter_map(outcome => outcome)
     Report {
       files_read: files.size - failed.size,
       device_count: stock.device_count(),
@@ -37,6 +39,24 @@ pub fn run(files: [cli.File]) -> Report {
       failed,
     }
   }
+}
+
+// Reading one file twice would make every tag in it a duplicate. Of a file's names, this keeps the
+// one that sorts first, so the order of the arguments doesn't matter.
+fn without_repeats(named: [cli.File]) -> List<cli.File> {
+  var files = List<cli.File>(), names = Set<Text>(), stats = Set<io.Stat>()
+  for file in named.sorted_by(file => file.text()) {
+    // A file that can't be looked at is kept, and reading it reports why.
+    found = io.stat(file.path()) catch _ { none }
+    is_new = names.add(file.text()) and (if found is some(stat) { stats.add(stat) } else { true })
+    if is_new {
+      files.push(file)
+    } else {
+      logging.warn("skipped a repeat", [("file", "{file.text()}")])
+    }
+  }
+
+  files
 }
 
 // Returns a bad file's failure as a value, since failing would cancel the other files' tasks.

@@ -57,6 +57,18 @@ test "files that fail are named, add no devices, and don't stop the rest" with s
   })
 }
 
+test "a file that's named twice is audited once, but a copy is another export" with scenarios {
+  with_exports(() => {
+    once = run_command("./ams.csv fra.csv gone.csv")
+    twice = run_command("ams.csv gone.csv fra.csv ./ams.csv fra.csv gone.csv")
+    expect twice.stdout == once.stdout
+    expect twice.stderr.contains(`warn: skipped a repeat file="ams.csv"`)
+
+    write_file("copy.csv", export(["AMS,R1,A,1,2,front,full", "AMS,R1,A,1,2,rear,full"]))
+    expect run_command("ams.csv copy.csv").stdout.contains("1 duplicate tag, 1 overlap")
+  })
+}
+
 test "it needs a file" with scenarios {
   with_exports(() => {
     ran = run_command("")
