@@ -1,5 +1,6 @@
 // These tests run the real main on a simulated machine.
 import server/scenarios { CommandResult, run_command, start_command, write_file }
+import ./model
 import ./samples { export }
 
 fn with_exports(scene: fn()) {
@@ -82,5 +83,16 @@ test "a reader that goes away ends the tool with 141" with scenarios {
     process = start_command("ams.csv")
     process.close_output()
     expect process.wait_for_exit(1m) == 141
+  })
+}
+
+type Steps = List<model.Step> where it.size <= 24
+
+test "the report matches a plain model" (steps: Steps) with scenarios {
+  rows = model.rows_of(steps)
+  scenarios.run(main, autostart: false, () => {
+    for file in model.File.all { write_file(file.name, model.file_text(rows, file)) }
+    ran = run_command("b c a")
+    expect (ran.stdout, ran.exit_code) == model.expected(rows)
   })
 }
