@@ -1,4 +1,6 @@
+import random
 import ./exports
+import ./model
 import ./samples { export }
 
 fn devices_of(file: Str, rows: [Str]) -> List<Device> {
@@ -45,4 +47,16 @@ test "mismatches are in order of rack" {
   found = findings_of(devices_of("ams", rows))
   expect found.mismatches.map(device => place(device)) == ["ams:4", "ams:2"]
   expect found.duplicates.is_empty() and found.overlaps.is_empty()
+}
+
+test "the findings don't depend on the order of arrival" (steps: List<model.Step>, seed: u64) {
+  rows = model.rows_of(steps)
+  var arrivals = model.File.all.flat_map(
+    file => devices.assemble(file.name, exports.parse(model.file_text(rows, file)))
+  )
+  in_order = findings_of(arrivals)
+
+  var rng = random.new(seed)
+  rng.shuffle(edit arrivals)
+  expect findings_of(arrivals) == in_order
 }

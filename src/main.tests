@@ -96,3 +96,24 @@ test "the report matches a plain model" (steps: Steps) with scenarios {
     expect (ran.stdout, ran.exit_code) == model.expected(rows)
   })
 }
+
+// Every file has a part in the same duplicate and the same rack, at the same unit, so only the
+// report's own sorting can decide their order.
+fn write_rival_exports() {
+  for file in ["a", "b", "c"] {
+    write_file(file, export([
+      "AMS,R1,T,1,1,front,half",
+      "AMS,R1,{file},1,1,front,full",
+      "AMS,R1,{file},2,1,rear,full",
+    ]))
+  }
+}
+
+test "the report is the same whatever order the tasks run in" with scenarios {
+  with_exports(() => {
+    write_rival_exports()
+    usual = run_command("a b c bad.csv gone.csv")
+    ran = simulate(only: [], () => run_command("a b c bad.csv gone.csv"))
+    expect ran.stdout == usual.stdout and ran.exit_code == 2
+  })
+}
