@@ -1,0 +1,34 @@
+#!/usr/bin/env python3
+# Audits more sites than are read at once, with one fault of each kind planted at each site.
+# Arguments, if any, are the number of sites and of racks at each.
+import os
+import subprocess
+import sys
+
+sites, racks = map(int, sys.argv[1:] or (80, 100))
+devices = 0
+for site in range(sites):
+    rows = ["site,rack,asset_tag,position,height,face,depth"]
+    for rack in range(racks):
+        for unit in range(1, 42, 2):
+            for face in ("front", "rear"):
+                rows.append(f"S{site},R{rack},T{site}-{rack}-{unit},{unit},2,{face},full")
+            devices += 1
+    rows += [
+        f"S{site},R0,T{(site + 1) % sites}-0-1,44,1,front,half",  # the next site's tag
+        f"S{site},R0,overlap-{site},42,1,rear,half",
+        f"S{site},R0,mismatch-{site},46,1,front,full",
+        f"S{site},R0,mismatch-{site},47,1,rear,full",
+    ]
+    devices += 3
+    with open(f"{site}.csv", "w") as export:
+        export.write("\n".join(rows) + "\n")
+
+command = [os.environ["PROGRAM"], *(f"{site}.csv" for site in range(sites))]
+audit = subprocess.run(command, capture_output=True, text=True, timeout=120)
+summary = audit.stdout.splitlines()[-1]
+assert audit.returncode == 1, audit.stderr
+assert summary == (
+    f"Audited {devices:,} devices in {sites} files: "
+    f"{sites} duplicate tags, {sites} overlaps, {sites} face mismatches."
+), summary
