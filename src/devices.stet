@@ -1,5 +1,5 @@
 // A device has one entry, or two if it's full depth and its export lists both of its faces.
-import ./entries { Entry, Unit }
+import ./entries { Entry, Face, Unit }
 
 // If the device has two entries, `entry` is its front.
 pub type Device {
@@ -59,9 +59,17 @@ pub fn Device.has_mismatched_faces(self) -> Bool {
   @rear is some(rear) and rear.span != @entry.span
 }
 
-// Whether two devices would need the same space if they were in one rack. If a device's faces
-// disagree, either may be right, so both count.
+// If a device's faces disagree, either may be right, so both count.
+pub spec fn Device.occupies(self, unit: Int, face: Face) -> Bool {
+  @entry.occupies(unit, face) or (@rear is some(rear) and rear.occupies(unit, face))
+}
+
+// Whether two devices would need the same space if they were in one rack.
 pub fn Device.conflicts_with(self, other: Device) -> Bool {
+  claim result == any unit: Int {
+    any face: Face { @occupies(unit, face) and other.occupies(unit, face) }
+  }
+
   other.collides_with(@entry) or (@rear is some(rear) and other.collides_with(rear))
 }
 

@@ -3,11 +3,29 @@ import ./devices { Device }
 
 // Returns the indexes of each conflicting pair. `rack` is in order from the bottom up.
 pub fn find(rack: [Frozen<Device>]) -> List<(Size, Size)> {
-  proved require every i in 1..rack.size { rack[i - 1].lowest_unit() <= rack[i].lowest_unit() }
+  proved require every i in 0..rack.size {
+    every j in i..rack.size { rack[i].lowest_unit() <= rack[j].lowest_unit() }
+  }
+
+  // Every conflict is found, nothing else is, and none is found twice.
+  claim every i in 0..rack.size { has_conflicts_of(result, rack, i, rack.size) }
+  claim every pair in result {
+    pair.0 < pair.1 < rack.size and rack[pair.0].conflicts_with(rack[pair.1])
+  }
+
+  claim has_no_repeats(result)
 
   var pairs = List<(Size, Size)>()
   for lower in 0..rack.size {
+    invariant every i in 0..lower { has_conflicts_of(pairs, rack, i, rack.size) }
+    invariant has_no_repeats(pairs) and every pair in pairs { pair.0 < lower }
+
     for upper in lower + 1..rack.size {
+      invariant every i in 0..lower { has_conflicts_of(pairs, rack, i, rack.size) }
+      invariant has_conflicts_of(pairs, rack, lower, upper)
+      invariant has_no_repeats(pairs)
+        and every pair in pairs { pair.0 < lower or (pair.0 == lower and pair.1 < upper) }
+
       // The rest start higher still.
       if rack[upper].lowest_unit() > rack[lower].highest_unit() { break }
       if rack[lower].conflicts_with(rack[upper]) { pairs.push((lower, upper)) }
@@ -15,4 +33,24 @@ pub fn find(rack: [Frozen<Device>]) -> List<(Size, Size)> {
   }
 
   pairs
+}
+
+// Whether `pairs` has each conflict between `lower` and a later device that comes before `end`.
+spec fn has_conflicts_of(
+  pairs: [(Size, Size)],
+  rack: [Frozen<Device>],
+  lower: Int,
+  end: Int,
+) -> Bool {
+  every upper in lower + 1..end {
+    if 0 <= lower and upper < rack.size and rack[lower].conflicts_with(rack[upper]) {
+      pairs.has((lower, upper))
+    }
+  }
+}
+
+spec fn has_no_repeats(pairs: [(Size, Size)]) -> Bool {
+  every i in 0..pairs.size {
+    every j in 0..i { pairs[i] != pairs[j] }
+  }
 }
