@@ -19,6 +19,12 @@ pub type Device {
 
 // Turns one file's entries into devices, in no particular order.
 pub fn assemble(file: Str, listed: [Entry]) -> List<Device> {
+  // Each entry ends up in exactly one device.
+  tested claim every entry in listed {
+    result.count(device => device.entry == entry or device.rear == entry)
+      == listed.count(other => other == entry)
+  }
+
   var devices = List<Device>()
 
   // Faces that agree are joined first, so that two sound devices which share a tag and a rack
