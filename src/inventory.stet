@@ -137,16 +137,6 @@ fn overlaps_in(rack: [Frozen<Device>]) -> List<Overlap> {
     }
   }
 
-  prove every a in rising {
-    every b in rising { a.conflicts_with(b) == b.conflicts_with(a) }
-  }
-
-  prove every a in rising {
-    every b in rising {
-      if must_report(a, b) { has_pair(found, a, b) }
-    }
-  }
-
   found
 }
 

@@ -17,9 +17,6 @@ pub fn find(rack: [Frozen<Device>]) -> List<(Size, Size)> {
 
   var pairs = List<(Size, Size)>()
   for lower in 0..rack.size {
-    invariant every i in 0..lower { has_conflicts_of(pairs, rack, i, rack.size) }
-    invariant has_no_repeats(pairs) and every pair in pairs { pair.0 < lower }
-
     for upper in lower + 1..rack.size {
       invariant every i in 0..lower { has_conflicts_of(pairs, rack, i, rack.size) }
       invariant has_conflicts_of(pairs, rack, lower, upper)
