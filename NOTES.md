@@ -21,3 +21,23 @@
 5. Each finding sends me to the right site, rack and line.
 6. The report is the same, line for line, whatever order the files finish in.
 7. A file that fails is named, the others are still audited, and the run never looks clean.
+
+## Other rules
+- Sites, racks, tags, headings, faces and depths are compared without regard to case or to spaces
+  at either end. Nothing else is evened out, so R1 and R01 are two racks.
+- Only a blank tag means "no tag". A placeholder such as N/A is a tag like any other.
+- A front and a rear are joined only within one file. If a rack has several with one tag, those at
+  the same position are joined first, and the rest in the order of their lines.
+- A front and a rear with no tag are one device only if their positions agree, so a mismatch can't
+  be found without a tag.
+- Faces that start at the same unit but differ in height are a mismatch too.
+- A device whose faces disagree is checked for overlaps at both positions.
+- Rows for the same site and rack are one rack, even if they're in different files.
+- One bad row fails its whole file. The report gives the first such line, and uses none of that
+  file's devices. A file with only a header is fine, and an empty one fails. Blank rows are skipped.
+- A file that's named twice, by any path, is audited once, under the name that sorts first.
+- Up to 64 files are read at a time. There's no time limit on a read.
+- The report has duplicates by tag, then overlaps and then mismatches by site, rack and unit, and
+  then failed files by name. Names sort as text, so R10 comes before R2. The order of the arguments
+  doesn't matter. The log, unlike the report, is in the order that things happened.
+- Control characters from an export or a file's name are shown as U+FFFD in the report.
