@@ -67,7 +67,7 @@ NOTES.md has the finer rules.
 **Only tested:**
 - Reading the CSV, comparing names, and joining every front and rear that belong together.
 - That every file's devices reach the checks, and that a failed file is named and stops no other.
-- That no overlap or mismatch is listed twice, and the report's wording, with its sites, racks and
-  lines. Whole reports are compared with a plain model's, on generated exports.
+- That each finding is printed once, with the right site, rack and line. Whole reports are compared
+  with a plain model's, on generated exports.
 - That the report doesn't depend on the order in which files finish. One test makes the built
   program finish four files in every order.

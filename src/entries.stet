@@ -44,6 +44,11 @@ pub data RackId { site: Text, rack: Text }
 
 pub fn Entry.rack_id(self) -> RackId { RackId { site: @site.key, rack: @rack.key } }
 
+// The claims about racks all compare these ids.
+pub proof fn rack_id_is_site_and_rack(a: Entry, b: Entry) {
+  claim (a.rack_id() == b.rack_id()) == (a.site.key == b.site.key and a.rack.key == b.rack.key)
+}
+
 pub spec fn Entry.occupies(self, unit: Int, face: Face) -> Bool {
   @span.bottom <= unit <= @span.top and (face == @face or @depth == :full)
 }
