@@ -19,29 +19,66 @@ pub type Device {
 
 // Turns one file's entries into devices, in no particular order.
 pub fn assemble(file: Str, listed: [Entry]) -> List<Device> {
-  // Each entry ends up in exactly one device.
-  tested claim every entry in listed {
-    result.count(device => device.entry == entry or device.rear == entry)
-      == listed.count(other => other == entry)
-  }
+  // Each entry ends up in exactly one device, and no device has any other.
+  claim every entry: Entry { holders(result, entry) == listed.count_of(entry) }
+  claim every device in result { device.file == file }
 
   var devices = List<Device>()
 
   // Faces that agree are joined first, so that two sound devices which share a tag and a rack
   // aren't crossed with each other and reported as mismatched.
   var unpaired = List<Entry>()
-  for _, group in listed.group_by(entry => (entry.rack_id(), entry.tag?.key, entry.span)) {
+  by_span = listed.group_by(entry => (entry.rack_id(), entry.tag?.key, entry.span))
+  for _, group in by_span {
+    invariant every entry: Entry {
+      holders(devices, entry) + unpaired.count_of(entry)
+        == if _rest.has((entry.rack_id(), entry.tag?.key, entry.span)) {
+          0
+        } else {
+          listed.count_of(entry)
+        }
+    }
+
+    invariant every device in devices { device.file == file }
+
     unpaired.append(pair_faces(file, group, edit devices))
   }
 
   unpaired.sort_by(entry => entry.line)
-  for (_, tag), group in unpaired.group_by(entry => (entry.rack_id(), entry.tag?.key)) {
+  by_tag = unpaired.group_by(entry => (entry.rack_id(), entry.tag?.key))
+  for (_, tag), group in by_tag {
+    invariant every entry: Entry {
+      holders(devices, entry)
+          + (if _rest.has((entry.rack_id(), entry.tag?.key)) {
+            unpaired.count_of(entry)
+          } else {
+            0
+          })
+        == listed.count_of(entry)
+    }
+
+    invariant every device in devices { device.file == file }
+
     // Without a tag, nothing says that entries at different positions are one device.
     single = if tag is none { group } else { pair_faces(file, group, edit devices) }
-    for entry in single { devices.push(Device { file, entry }) }
+    spec before = devices
+    for at, entry in single {
+      invariant every e: Entry {
+        holders(devices, e) == holders(before, e) + single[..at].count_of(e)
+      }
+
+      invariant every device in devices { device.file == file }
+
+      devices.push(Device { file, entry })
+    }
   }
 
   devices
+}
+
+// How many of the devices have this entry.
+spec fn holders(devices: [Device], entry: Entry) -> Int {
+  devices.count(device => device.entry == entry or device.rear == entry)
 }
 
 // Joins the first full-depth front with the first full-depth rear, the second with the second, and
@@ -51,10 +88,24 @@ fn pair_faces(file: Str, group: [Entry], edit devices: List<Device>) -> List<Ent
     every b in group { a.rack_id() == b.rack_id() and a.tag?.key == b.tag?.key }
   }
 
+  claim every entry: Entry {
+    holders(devices, entry) + result.count_of(entry)
+      == holders(old devices, entry) + group.count_of(entry)
+  }
+
+  claim if every device in old devices { device.file == file } {
+    every device in devices { device.file == file }
+  }
+
   fronts = group.filter(entry => entry.depth == :full and entry.face == :front)
   rears = group.filter(entry => entry.depth == :full and entry.face == :rear)
   pairs = min(fronts.size, rears.size)
   for i in 0..pairs {
+    invariant every entry: Entry {
+      holders(devices, entry)
+        == holders(old devices, entry) + fronts[..i].count_of(entry) + rears[..i].count_of(entry)
+    }
+
     devices.push(Device { file, entry: fronts[i], rear: rears[i] })
   }
 
