@@ -1,5 +1,5 @@
 // A device has one entry, or two if it's full depth and its export lists both of its faces.
-import ./entries { Entry, Face, Unit }
+import ./entries { Entry, Face, RackId, Span, Unit }
 
 // If the device has two entries, `entry` is its front.
 pub type Device {
@@ -8,14 +8,18 @@ pub type Device {
   pub readonly rear: Entry? = none,
 }
   // Joining two entries exempts them from the other checks, so nothing else may be joined.
-  claim if @rear is some(rear) {
-    @entry.face == :front
-      and rear.face == :rear
-      and @entry.depth == :full
-      and rear.depth == :full
-      and @entry.rack_id() == rear.rack_id()
-      and @entry.tag?.key == rear.tag?.key
-  }
+  claim if @rear is some(rear) { belong_together(@entry, rear) }
+
+// Whether two entries could be the front and the rear of one device.
+spec fn belong_together(front: Entry, rear: Entry) -> Bool {
+  front.face == :front
+    and rear.face == :rear
+    and front.depth == :full
+    and rear.depth == :full
+    and front.rack_id() == rear.rack_id()
+    and front.tag?.key == rear.tag?.key
+    and (front.tag is not none or front.span == rear.span)
+}
 
 // Turns one file's entries into devices, in no particular order.
 pub fn assemble(file: Str, listed: [Entry]) -> List<Device> {
@@ -23,57 +27,80 @@ pub fn assemble(file: Str, listed: [Entry]) -> List<Device> {
   claim every entry: Entry { holders(result, entry) == listed.count_of(entry) }
   claim every device in result { device.file == file }
 
-  var devices = List<Device>()
+  // A front and a rear that belong together are never both left single.
+  claim every a in result {
+    every b in result {
+      if a.rear is none and b.rear is none { not belong_together(a.entry, b.entry) }
+    }
+  }
+
+  // If they agree, at least one of them is in a device whose faces agree. So no mismatch comes from
+  // crossing the faces of sound devices.
+  claim every a in result {
+    every b in result {
+      if agree(a.entry, b.rear else b.entry) { is_sound_pair(a) or is_sound_pair(b) }
+    }
+  }
 
   // Faces that agree are joined first, so that two sound devices which share a tag and a rack
   // aren't crossed with each other and reported as mismatched.
-  var unpaired = List<Entry>()
-  by_span = listed.group_by(entry => (entry.rack_id(), entry.tag?.key, entry.span))
-  for _, group in by_span {
-    invariant every entry: Entry {
-      holders(devices, entry) + unpaired.count_of(entry)
-        == if _rest.has((entry.rack_id(), entry.tag?.key, entry.span)) {
-          0
-        } else {
-          listed.count_of(entry)
-        }
-    }
-
-    invariant every device in devices { device.file == file }
-
-    unpaired.append(pair_faces(file, group, edit devices))
+  var devices = List<Device>()
+  var unpaired = join_faces(file, listed, true, edit devices)
+  unpaired.sort_by(entry => entry.line)
+  prove every a in unpaired {
+    every b in unpaired { not agree(a, b) }
   }
 
-  unpaired.sort_by(entry => entry.line)
-  by_tag = unpaired.group_by(entry => (entry.rack_id(), entry.tag?.key))
-  for (_, tag), group in by_tag {
-    invariant every entry: Entry {
-      holders(devices, entry)
-          + (if _rest.has((entry.rack_id(), entry.tag?.key)) {
-            unpaired.count_of(entry)
-          } else {
-            0
-          })
-        == listed.count_of(entry)
+  single = join_faces(file, unpaired, false, edit devices)
+
+  spec joined = devices
+  for at, entry in single {
+    invariant every e: Entry {
+      holders(devices, e) == holders(joined, e) + single[..at].count_of(e)
     }
 
-    invariant every device in devices { device.file == file }
-
-    // Without a tag, nothing says that entries at different positions are one device.
-    single = if tag is none { group } else { pair_faces(file, group, edit devices) }
-    spec before = devices
-    for at, entry in single {
-      invariant every e: Entry {
-        holders(devices, e) == holders(before, e) + single[..at].count_of(e)
-      }
-
-      invariant every device in devices { device.file == file }
-
-      devices.push(Device { file, entry })
+    invariant every device in devices {
+      joined.has(device)
+        or (device.file == file and device.rear is none and single.has(device.entry))
     }
+
+    devices.push(Device { file, entry })
   }
 
   devices
+}
+
+// The usual case: a front and a rear that have no other partner in their file become one device. So
+// they aren't taken for a duplicate, and a mismatch between them isn't missed.
+pub proof fn only_partners_are_joined(file: Str, listed: [Entry], front: Entry, rear: Entry) {
+  require listed.has(front), listed.has(rear), belong_together(front, rear)
+  require every other in listed {
+    (other == front or not belong_together(other, rear))
+      and (other == rear or not belong_together(front, other))
+  }
+
+  claim if assemble(file, listed) returns devices {
+    any device in devices { device.entry == front and device.rear == rear }
+  }
+
+  if assemble(file, listed) returns devices {
+    prove holders(devices, front) > 0 and holders(devices, rear) > 0
+    prove every device in devices {
+      holders(devices, device.entry) > 0 and listed.has(device.entry)
+    }
+
+    prove every device in devices {
+      if device.rear is some(r) { holders(devices, r) > 0 and listed.has(r) }
+    }
+  }
+}
+
+spec fn agree(front: Entry, rear: Entry) -> Bool {
+  belong_together(front, rear) and front.span == rear.span
+}
+
+spec fn is_sound_pair(device: Device) -> Bool {
+  device.rear is some(rear) and rear.span == device.entry.span
 }
 
 // How many of the devices have this entry.
@@ -81,11 +108,74 @@ spec fn holders(devices: [Device], entry: Entry) -> Int {
   devices.count(device => device.entry == entry or device.rear == entry)
 }
 
+// Adds a device for each front and rear that it can join. Returns the entries that are left.
+fn join_faces(
+  file: Str,
+  listed: [Entry],
+  must_agree: Bool,
+  edit devices: List<Device>,
+) -> List<Entry> {
+  claim every entry: Entry {
+    holders(devices, entry) + result.count_of(entry)
+      == holders(old devices, entry) + listed.count_of(entry)
+  }
+
+  claim every entry in result { listed.has(entry) }
+  claim has_no_pair(result, must_agree)
+  claim every device in devices {
+    (old devices).has(device) or is_joined_from(device, file, listed, must_agree)
+  }
+
+  var left = List<Entry>()
+  groups = listed.group_by(entry => join_key(entry, must_agree))
+  for _, group in groups {
+    invariant every entry: Entry {
+      holders(devices, entry) + left.count_of(entry)
+        == holders(old devices, entry)
+          + if _rest.has(join_key(entry, must_agree)) { 0 } else { listed.count_of(entry) }
+    }
+
+    invariant every entry in left {
+      listed.has(entry) and not _rest.has(join_key(entry, must_agree))
+    }
+
+    invariant has_no_pair(left, must_agree)
+    invariant every device in devices {
+      (old devices).has(device) or is_joined_from(device, file, listed, must_agree)
+    }
+
+    left.append(pair_faces(file, group, edit devices))
+  }
+
+  left
+}
+
+// Without a tag, nothing says that entries at different positions are one device.
+fn join_key(entry: Entry, must_agree: Bool) -> (RackId, Text?, Span?) {
+  (entry.rack_id(), entry.tag?.key, if must_agree or entry.tag is none { entry.span } else { none })
+}
+
+spec fn has_no_pair(listed: [Entry], must_agree: Bool) -> Bool {
+  every a in listed {
+    every b in listed {
+      not belong_together(a, b) or (must_agree and a.span != b.span)
+    }
+  }
+}
+
+spec fn is_joined_from(device: Device, file: Str, listed: [Entry], must_agree: Bool) -> Bool {
+  device.file == file
+    and listed.has(device.entry)
+    and device.rear is some(rear)
+    and listed.has(rear)
+    and (rear.span == device.entry.span or not must_agree)
+}
+
 // Joins the first full-depth front with the first full-depth rear, the second with the second, and
 // so on. Returns the entries that are left.
 fn pair_faces(file: Str, group: [Entry], edit devices: List<Device>) -> List<Entry> {
   proved require every a in group {
-    every b in group { a.rack_id() == b.rack_id() and a.tag?.key == b.tag?.key }
+    every b in group { join_key(a, false) == join_key(b, false) }
   }
 
   claim every entry: Entry {
@@ -93,8 +183,10 @@ fn pair_faces(file: Str, group: [Entry], edit devices: List<Device>) -> List<Ent
       == holders(old devices, entry) + group.count_of(entry)
   }
 
-  claim if every device in old devices { device.file == file } {
-    every device in devices { device.file == file }
+  claim every entry in result { group.has(entry) }
+  claim has_no_pair(result, false)
+  claim every device in devices {
+    (old devices).has(device) or is_joined_from(device, file, group, false)
   }
 
   fronts = group.filter(entry => entry.depth == :full and entry.face == :front)
