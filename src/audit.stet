@@ -6,8 +6,7 @@ import io
 import logging
 import tasks
 import server/mailbox
-import ./devices { Device }
-import ./exports
+import ./exports { Export }
 import ./inventory { Inventory }
 import ./report { FailedFile, Report }
 
@@ -15,14 +14,14 @@ import ./report { FailedFile, Report }
 const files_at_once = 64
 
 // A file's devices arrive together, so a file that fails partway adds none.
-shared port Intake = mailbox.Mailbox<List<Frozen<Device>>, ()>
+shared port Intake = mailbox.Mailbox<Export, ()>
 
 pub fn run(named: [cli.File]) -> Report {
   files = without_repeats(named)
   var stock = Inventory.new()
   with Intake = mailbox.new() {
     (_, outcomes) = tasks.all(
-      () => mailbox.serve(Intake, arrived => for device in arrived { stock.add(device) }),
+      () => mailbox.serve(Intake, export => stock.add(export)),
       () => {
         outcomes = tasks.map(files, max_tasks: files_at_once, file => submit(file))
         Intake.close()
@@ -68,28 +67,22 @@ fn submit(file: cli.File) -> FailedFile? {
     return failure
   }
 
-  count = parsed.size
+  count = parsed.devices.size
   mailbox.call(Intake, parsed)
   logging.info("parsed", [("file", "{name}"), ("devices", "{count}")])
   none
 }
 
 // Other threads do both the reading and the parsing, so a slow or large file holds up no other.
-fn load(file: cli.File) -> List<Frozen<Device>> {
+fn load(file: cli.File) -> Export {
   name = file.text()
   text = cores.without_blocking(() => io.read_text(file.path())) catch io.Error(problem) {
     fail FailedFile { file: name, reason: "{problem.reason}" }
   }
 
-  parsed = cores.compute(() => parse_devices(name, text)) catch problem {
+  parsed = cores.compute(() => Export(name, exports.parse(text))) catch problem {
     fail FailedFile { file: name, reason: "line {problem.line}: {problem.reason}" }
   }
 
   parsed else panic("nothing cancels a parse, or gives it a deadline")
-}
-
-fn parse_devices(name: Str, text: Str) -> List<Frozen<Device>> {
-  var frozen = List<Frozen<Device>>()
-  for device in devices.assemble(name, exports.parse(text)) { frozen.push(Frozen.of(device)) }
-  frozen
 }

@@ -70,6 +70,30 @@ pub fn assemble(file: Str, listed: [Entry]) -> List<Device> {
   devices
 }
 
+// Entries on different lines make devices on different lines.
+pub proof fn have_own_lines(devices: [Device], listed: [Entry]) {
+  require every entry: Entry { holders(devices, entry) == listed.count_of(entry) }
+  require listed.all_distinct(entry => entry.line)
+  claim devices.all_distinct(device => device.entry.line)
+
+  prove every entry in listed { listed.count_of(entry) == 1 }
+  prove every device in devices {
+    holders(devices, device.entry) > 0 and listed.has(device.entry)
+  }
+
+  prove every i in 0..devices.size {
+    every j in 0..i { devices[i].entry != devices[j].entry }
+  } by {
+    prove holders(devices[..i], devices[j].entry) > 0
+      and holders(devices[i..], devices[i].entry) > 0
+    count_join(
+      devices[..i],
+      devices[i..],
+      device => device.entry == devices[i].entry or device.rear == devices[i].entry,
+    )
+  }
+}
+
 // The usual case: a front and a rear that have no other partner in their file become one device. So
 // they aren't taken for a duplicate, and a mismatch between them isn't missed.
 pub proof fn only_partners_are_joined(file: Str, listed: [Entry], front: Entry, rear: Entry) {

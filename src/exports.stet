@@ -1,9 +1,32 @@
 // Reads the text of one site's export.
 import csv
 import unicode
+import ./devices { Device }
 import ./entries { Depth, Entry, Face, Name, Span }
 
 pub data InvalidExport { line: Size, reason: Text }
+
+// All the devices of one file.
+pub type Export { pub readonly file: Text, pub readonly devices: List<Frozen<Device>> }
+  claim every device in @devices { device.file == @file }
+  // A line tells a device from the others.
+  claim @devices.all_distinct(device => device.entry.line)
+
+pub fn Export.new(file: Str, listed: [Entry]) -> Export {
+  require every i in 1..listed.size { listed[i - 1].line < listed[i].line }
+  claim result.file == file
+  claim result.devices == devices.assemble(file, listed).map(device => Frozen.of(device))
+
+  prove every i in 0..listed.size {
+    every j in 0..i { listed[j].line < listed[i].line }
+  }
+
+  joined = devices.assemble(file, listed)
+  proof devices.have_own_lines(joined, listed)
+  var frozen = List<Frozen<Device>>()
+  for device in take joined { frozen.push(Frozen.of(device)) }
+  Export { file, devices: frozen }
+}
 
 // Returns every entry in the order of its line, or fails at the first line that's wrong.
 pub fn parse(text: Str) -> List<Entry> {

@@ -1,26 +1,51 @@
 // Indexes the devices of every site, and works out what's wrong with them.
 import ./devices { Device }
 import ./entries { RackId }
+import ./exports { Export }
 import ./overlaps
 
 pub type Inventory {
+  files: Set<Text> = Set(),
   by_tag: Map<Text, List<Frozen<Device>>> = Map(),
   by_rack: Map<RackId, List<Frozen<Device>>> = Map(),
   added: ProofOnly<List<Frozen<Device>>> = proof_only([]),
 }
+  // No two devices are from the same line of the same file.
+  claim @added.all_distinct(device => place_of(device))
+  claim every device in @added { @files.has(device.file) }
   // Each device is filed under its own tag and its own rack, and nowhere else.
   claim every key: Text { (@by_tag.get(key) else []) == with_tag(@added, key) }
   claim every id: RackId {
     (@by_rack.get(id) else []) == @added.filter(device => device.entry.rack_id() == id)
   }
 
+spec fn place_of(device: Device) -> (Text, Int) { (device.file, device.entry.line) }
+
 spec fn with_tag(all: [Frozen<Device>], key: Text) -> [Frozen<Device>] {
   all.filter(device => device.entry.tag is some(tag) and tag.key == key)
 }
 
-pub fn Inventory.new() -> Inventory { Inventory {} }
+pub fn Inventory.new() -> Inventory {
+  claim result.added == []
 
-pub fn Inventory.add(edit self, device: Frozen<Device>) {
+  Inventory {}
+}
+
+pub fn Inventory.add(edit self, export: Export) {
+  require not @files.has(export.file)
+  claim @added == old @added + export.devices
+
+  @files.add(export.file)
+  for at, device in export.devices {
+    invariant @added == old @added + export.devices[..at] and @files.has(export.file)
+
+    @add_device(device)
+  }
+}
+
+fn Inventory.add_device(edit self, device: Frozen<Device>) {
+  proved require @files.has(device.file)
+  proved require every other in @added { place_of(other) != place_of(device) }
   claim @added == old @added + [device]
 
   @added = proof_only(@added + [device])

@@ -1,24 +1,23 @@
 import random
-import ./exports
+import sim
+import tasks
 import ./model
 import ./samples { export }
 
-fn devices_of(file: Str, rows: [Str]) -> List<Device> {
-  devices.assemble(file, exports.parse(export(rows)))
-}
+fn export_of(file: Str, rows: [Str]) -> Export { Export(file, exports.parse(export(rows))) }
 
-fn findings_of(arrivals: [Device]) -> Findings {
+fn findings_of(arrivals: [Export]) -> Findings {
   var stock = Inventory.new()
-  for device in arrivals { stock.add(Frozen.of(device)) }
+  for arrived in arrivals { stock.add(arrived) }
   stock.findings()
 }
 
 fn place(device: Device) -> Text { "{device.file}:{device.entry.line}" }
 
 test "a duplicate tag is found once, with all of its devices" {
-  fra = devices_of("fra", ["FRA,R1,a,1,1,front,half", "FRA,R2,A,1,1,front,half"])
-  ams = devices_of("ams", ["AMS,R1,A,1,1,front,half", "AMS,R1,B,2,1,front,half"])
-  found = findings_of(fra + ams)
+  fra = export_of("fra", ["FRA,R1,a,1,1,front,half", "FRA,R2,A,1,1,front,half"])
+  ams = export_of("ams", ["AMS,R1,A,1,1,front,half", "AMS,R1,B,2,1,front,half"])
+  found = findings_of([fra, ams])
   expect found.duplicates.size == 1
   expect found.duplicates[0].devices.map(device => place(device)) == ["ams:2", "fra:2", "fra:3"]
   expect found.overlaps.is_empty()
@@ -29,13 +28,14 @@ test "two faces of a device, and devices with no tag, aren't duplicates" {
     "AMS,R1,A,1,1,front,full", "AMS,R1,A,1,1,rear,full", "AMS,R1,,2,1,front,half",
     "AMS,R1,,3,1,front,half",
   ]
-  expect findings_of(devices_of("ams", rows)).is_empty()
+  expect findings_of([export_of("ams", rows)]).is_empty()
 }
 
 test "a rack that two files describe is one rack" {
-  found = findings_of(
-    devices_of("b", ["ams,r1,B,1,1,front,half"]) + devices_of("a", ["AMS,R1,A,1,1,front,half"])
-  )
+  found = findings_of([
+    export_of("b", ["ams,r1,B,1,1,front,half"]),
+    export_of("a", ["AMS,R1,A,1,1,front,half"]),
+  ])
   expect found.overlaps.map(pair => "{place(pair.lower)} {place(pair.upper)}") == ["a:2 b:2"]
 }
 
@@ -44,19 +44,24 @@ test "mismatches are in order of rack" {
     "AMS,R2,A,1,1,front,full", "AMS,R2,A,2,1,rear,full", "AMS,R1,B,1,1,front,full",
     "AMS,R1,B,2,1,rear,full",
   ]
-  found = findings_of(devices_of("ams", rows))
+  found = findings_of([export_of("ams", rows)])
   expect found.mismatches.map(device => place(device)) == ["ams:4", "ams:2"]
   expect found.duplicates.is_empty() and found.overlaps.is_empty()
 }
 
 test "the findings don't depend on the order of arrival" (steps: List<model.Step>, seed: u64) {
   rows = model.rows_of(steps)
-  var arrivals = model.File.all.flat_map(
-    file => devices.assemble(file.name, exports.parse(model.file_text(rows, file)))
-  )
-  in_order = findings_of(arrivals)
+  files = model.File.all.map(file => Export(file.name, exports.parse(model.file_text(rows, file))))
 
-  var rng = random.new(seed)
+  var arrivals = files.flat_map(file => file.devices), rng = random.new(seed)
   rng.shuffle(edit arrivals)
-  expect findings_of(arrivals) == in_order
+  var stock = Inventory { files: Set.of(files.map(file => file.file)) }
+  for device in arrivals { stock.add_device(device) }
+  expect stock.findings() == findings_of(files)
+}
+
+test "a file can't be added twice" {
+  ams = export_of("ams", ["AMS,R1,A,1,1,front,half"])
+  sim.allow_panics(1)
+  expect tasks.isolated(() => findings_of([ams, ams]).is_empty()) fails _
 }

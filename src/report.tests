@@ -3,10 +3,7 @@ import ./samples { export }
 
 fn report_on(rows: [Str], failed: [FailedFile] = []) -> Text {
   var stock = inventory.Inventory.new(), text = ""
-  for device in devices.assemble("ams.csv", exports.parse(export(rows))) {
-    stock.add(Frozen.of(device))
-  }
-
+  stock.add(exports.Export("ams.csv", exports.parse(export(rows))))
   report = Report {
     files_read: 1,
     device_count: stock.device_count(),
