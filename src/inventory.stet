@@ -18,6 +18,7 @@ pub type Inventory {
   claim every id: RackId {
     (@by_rack.get(id) else []) == @added.filter(device => device.entry.rack_id() == id)
   }
+  claim @by_rack.values().sum(rack => rack.size) == @added.size
 
 spec fn place_of(device: Device) -> (Text, Int) { (device.file, device.entry.line) }
 
@@ -53,13 +54,17 @@ fn Inventory.add_device(edit self, device: Frozen<Device>) {
   @by_rack.get_or_insert(device.entry.rack_id(), []).push(device)
 }
 
-pub fn Inventory.device_count(self) -> Int { @by_rack.map((_, rack) => rack.size).sum() }
+pub fn Inventory.device_count(self) -> Int {
+  claim result == @added.size
+
+  @by_rack.map((_, rack) => rack.size).sum()
+}
 
 // Each of these lists is sorted, so the order in which devices were added doesn't show.
-pub data Findings {
-  duplicates: List<Duplicate>,
-  overlaps: List<Overlap>,
-  mismatches: List<Frozen<Device>>,
+pub type Findings {
+  pub readonly duplicates: List<Duplicate>,
+  pub readonly overlaps: List<Overlap>,
+  pub readonly mismatches: List<Frozen<Device>>,
 }
 
 pub data Duplicate { tag_key: Text, devices: List<Frozen<Device>> }
@@ -70,20 +75,56 @@ pub fn Findings.is_empty(self) -> Bool {
 }
 
 pub fn Inventory.findings(self) -> Findings {
+  claim are_the_duplicates(result.duplicates, @added)
+  claim are_the_overlaps(result.overlaps, @added)
+  claim are_the_mismatches(result.mismatches, @added)
+
   Findings { duplicates: @duplicates(), overlaps: @overlaps(), mismatches: @mismatches() }
 }
 
-fn Inventory.duplicates(self) -> List<Duplicate> {
-  // A tag is reported once if it's on several devices, and otherwise not at all.
-  claim every key: Text {
-    result.count(duplicate => duplicate.tag_key == key)
-      == if with_tag(@added, key).size > 1 { 1 } else { 0 }
-  }
+// A tag is listed once if it's on several devices, and otherwise not at all. Its finding has each
+// of those devices once, and no others.
+spec fn are_the_duplicates(found: [Duplicate], all: [Frozen<Device>]) -> Bool {
+  (every key: Text {
+    found.count(duplicate => duplicate.tag_key == key)
+      == if with_tag(all, key).size > 1 { 1 } else { 0 }
+  })
+    and every duplicate in found {
+      is_permutation(duplicate.devices, with_tag(all, duplicate.tag_key))
+    }
+}
 
-  // Its finding has all of those devices, and no others.
-  claim every duplicate in result {
-    is_permutation(duplicate.devices, with_tag(@added, duplicate.tag_key))
+// Each two devices that conflict are listed once, and nothing else is.
+spec fn are_the_overlaps(found: [Overlap], all: [Frozen<Device>]) -> Bool {
+  every a: Frozen<Device> {
+    every b: Frozen<Device> {
+      found.count(overlap => is_between(overlap, a, b))
+        == if all.has(a) and all.has(b) and must_report(a, b) { 1 } else { 0 }
+    }
   }
+}
+
+spec fn is_between(overlap: Overlap, a: Frozen<Device>, b: Frozen<Device>) -> Bool {
+  (overlap.lower == a and overlap.upper == b) or (overlap.lower == b and overlap.upper == a)
+}
+
+spec fn must_report(a: Frozen<Device>, b: Frozen<Device>) -> Bool {
+  a != b and a.entry.rack_id() == b.entry.rack_id() and a.conflicts_with(b)
+}
+
+// Each device whose faces differ is listed once, and nothing else is.
+spec fn are_the_mismatches(found: [Frozen<Device>], all: [Frozen<Device>]) -> Bool {
+  every device: Frozen<Device> {
+    found.count_of(device) == if all.has(device) and faces_differ(device) { 1 } else { 0 }
+  }
+}
+
+spec fn faces_differ(device: Device) -> Bool {
+  device.rear is some(rear) and rear.span != device.entry.span
+}
+
+fn Inventory.duplicates(self) -> List<Duplicate> {
+  claim are_the_duplicates(result, @added)
 
   var found = List<Duplicate>()
   for tag_key, tagged in @by_tag {
@@ -99,24 +140,23 @@ fn Inventory.duplicates(self) -> List<Duplicate> {
 }
 
 fn Inventory.overlaps(self) -> List<Overlap> {
-  // Two devices are reported if they conflict in one rack of one site, and not otherwise.
-  claim every a in @added {
-    every b in @added {
-      if must_report(a, b) { has_pair(result, a, b) }
-    }
-  }
-
-  claim every overlap in result { is_real(overlap) }
+  claim are_the_overlaps(result, @added)
 
   var found = List<Overlap>()
   for _, rack in @by_rack {
-    invariant every a in @added {
-      every b in @added {
-        if must_report(a, b) and not _rest.has(a.entry.rack_id()) { has_pair(found, a, b) }
+    invariant every a: Frozen<Device> {
+      every b: Frozen<Device> {
+        found.count(overlap => is_between(overlap, a, b))
+          == if @added.has(a)
+              and @added.has(b)
+              and must_report(a, b)
+              and not _rest.has(a.entry.rack_id()) {
+                1
+              } else {
+                0
+              }
       }
     }
-
-    invariant every overlap in found { is_real(overlap) }
 
     found.append(overlaps_in(rack))
   }
@@ -124,60 +164,98 @@ fn Inventory.overlaps(self) -> List<Overlap> {
   found.sorted_by(overlap => (overlap.lower.order_in_report(), overlap.upper.order_in_report()))
 }
 
-spec fn must_report(a: Frozen<Device>, b: Frozen<Device>) -> Bool {
-  a != b and a.entry.rack_id() == b.entry.rack_id() and a.conflicts_with(b)
-}
-
-spec fn is_real(overlap: Overlap) -> Bool {
-  overlap.lower.entry.rack_id() == overlap.upper.entry.rack_id()
-    and overlap.lower.conflicts_with(overlap.upper)
-}
-
-spec fn has_pair(found: [Overlap], a: Frozen<Device>, b: Frozen<Device>) -> Bool {
-  any overlap in found {
-    (overlap.lower == a and overlap.upper == b) or (overlap.lower == b and overlap.upper == a)
-  }
-}
-
 fn overlaps_in(rack: [Frozen<Device>]) -> List<Overlap> {
+  proved require rack.all_distinct(device => place_of(device))
   proved require every a in rack {
     every b in rack { a.entry.rack_id() == b.entry.rack_id() }
   }
 
-  claim every a in rack {
-    every b in rack {
-      if must_report(a, b) { has_pair(result, a, b) }
-    }
-  }
-
-  claim every overlap in result { is_real(overlap) }
+  claim are_the_overlaps(result, rack)
 
   rising = rack.sorted_by(device => device.order_in_rack())
   pairs = overlaps.find(rising)
   found = pairs.map(((lower, upper)) => Overlap { lower: rising[lower], upper: rising[upper] })
-  prove every pair in pairs { has_pair(found, rising[pair.0], rising[pair.1]) }
+  prove rising.all_distinct(device => place_of(device))
+  prove every overlap in found {
+    rack.has(overlap.lower)
+      and rack.has(overlap.upper)
+      and must_report(overlap.lower, overlap.upper)
+  }
+
+  prove every pair in pairs {
+    found.any(overlap => is_between(overlap, rising[pair.0], rising[pair.1]))
+  }
+
   prove every i in 0..rising.size {
     every j in i + 1..rising.size {
-      if rising[i].conflicts_with(rising[j]) { has_pair(found, rising[i], rising[j]) }
+      if rising[i].conflicts_with(rising[j]) {
+        found.any(overlap => is_between(overlap, rising[i], rising[j]))
+      }
     }
   }
+
+  prove every a in rack {
+    every b in rack {
+      if must_report(a, b) { found.any(overlap => is_between(overlap, a, b)) }
+    }
+  }
+
+  prove every i in 0..found.size {
+    every j in 0..i { not is_between(found[i], found[j].lower, found[j].upper) }
+  }
+
+  proof each_pair_once(found, rack)
 
   found
 }
 
-fn Inventory.mismatches(self) -> List<Frozen<Device>> {
-  claim every device in @added {
-    if device.rear is some(rear) and rear.span != device.entry.span { result.has(device) }
+proof fn each_pair_once(found: [Overlap], rack: [Frozen<Device>]) {
+  require every overlap in found {
+    rack.has(overlap.lower)
+      and rack.has(overlap.upper)
+      and must_report(overlap.lower, overlap.upper)
   }
 
-  claim every device in result { device.rear is some(rear) and rear.span != device.entry.span }
+  require every a in rack {
+    every b in rack {
+      if must_report(a, b) { found.any(overlap => is_between(overlap, a, b)) }
+    }
+  }
 
+  require every i in 0..found.size {
+    every j in 0..i { not is_between(found[i], found[j].lower, found[j].upper) }
+  }
+
+  claim are_the_overlaps(found, rack)
+
+  prove every a: Frozen<Device> {
+    every b: Frozen<Device> { found.count(overlap => is_between(overlap, a, b)) <= 1 }
+  } by {
+    at_most_once(found, a, b)
+  }
+}
+
+proof fn at_most_once(found: [Overlap], a: Frozen<Device>, b: Frozen<Device>) {
+  require every i in 0..found.size {
+    every j in 0..i { not is_between(found[i], found[j].lower, found[j].upper) }
+  }
+
+  claim found.count(overlap => is_between(overlap, a, b)) <= 1
+}
+
+fn Inventory.mismatches(self) -> List<Frozen<Device>> {
+  claim are_the_mismatches(result, @added)
+
+  prove every device in @added { @added.count_of(device) == 1 }
   var found = List<Frozen<Device>>()
   for _, rack in @by_rack {
-    invariant every device in @added {
-      if device.has_mismatched_faces() and not _rest.has(device.entry.rack_id()) {
-        found.has(device)
-      }
+    invariant every device: Frozen<Device> {
+      found.count_of(device)
+        == if faces_differ(device) and not _rest.has(device.entry.rack_id()) {
+          @added.count_of(device)
+        } else {
+          0
+        }
     }
 
     found.append(rack.filter(device => device.has_mismatched_faces()))
