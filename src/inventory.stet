@@ -4,6 +4,8 @@ import ./entries { RackId }
 import ./exports { Export }
 import ./overlaps
 
+part proofs/order
+
 pub type Inventory {
   files: Set<Text> = Set(),
   by_tag: Map<Text, List<Frozen<Device>>> = Map(),
@@ -78,6 +80,7 @@ pub fn Inventory.findings(self) -> Findings {
   claim are_the_duplicates(result.duplicates, @added)
   claim are_the_overlaps(result.overlaps, @added)
   claim are_the_mismatches(result.mismatches, @added)
+  claim are_in_order(result)
 
   Findings { duplicates: @duplicates(), overlaps: @overlaps(), mismatches: @mismatches() }
 }
@@ -123,11 +126,41 @@ spec fn faces_differ(device: Device) -> Bool {
   device.rear is some(rear) and rear.span != device.entry.span
 }
 
+spec fn are_in_order(found: Findings) -> Bool {
+  duplicates_in_order(found.duplicates)
+    and overlaps_in_order(found.overlaps)
+    and devices_in_order(found.mismatches)
+}
+
+spec fn duplicates_in_order(found: [Duplicate]) -> Bool {
+  found.sorted((a, b) => a.tag_key < b.tag_key)
+    and every duplicate in found { devices_in_order(duplicate.devices) }
+}
+
+spec fn overlaps_in_order(found: [Overlap]) -> Bool {
+  found.sorted((a, b) => is_overlap_before(a, b))
+    and every overlap in found { is_before(overlap.lower, overlap.upper) }
+}
+
+spec fn devices_in_order(found: [Frozen<Device>]) -> Bool {
+  found.sorted((a, b) => is_before(a, b))
+}
+
+spec fn is_before(a: Device, b: Device) -> Bool { a.order_in_report() < b.order_in_report() }
+
+spec fn is_overlap_before(a: Overlap, b: Overlap) -> Bool {
+  (a.lower.order_in_report(), a.upper.order_in_report())
+    < (b.lower.order_in_report(), b.upper.order_in_report())
+}
+
 fn Inventory.duplicates(self) -> List<Duplicate> {
   claim are_the_duplicates(result, @added)
+  claim duplicates_in_order(result)
 
   var found = List<Duplicate>()
   for tag_key, tagged in @by_tag {
+    invariant every duplicate in found { devices_in_order(duplicate.devices) }
+
     if tagged.size > 1 {
       found.push(Duplicate {
         tag_key,
@@ -141,6 +174,7 @@ fn Inventory.duplicates(self) -> List<Duplicate> {
 
 fn Inventory.overlaps(self) -> List<Overlap> {
   claim are_the_overlaps(result, @added)
+  claim overlaps_in_order(result)
 
   var found = List<Overlap>()
   for _, rack in @by_rack {
@@ -158,6 +192,8 @@ fn Inventory.overlaps(self) -> List<Overlap> {
       }
     }
 
+    invariant every overlap in found { is_before(overlap.lower, overlap.upper) }
+
     found.append(overlaps_in(rack))
   }
 
@@ -171,6 +207,7 @@ fn overlaps_in(rack: [Frozen<Device>]) -> List<Overlap> {
   }
 
   claim are_the_overlaps(result, rack)
+  claim every overlap in result { is_before(overlap.lower, overlap.upper) }
 
   rising = rack.sorted_by(device => device.order_in_rack())
   pairs = overlaps.find(rising)
@@ -245,6 +282,7 @@ proof fn at_most_once(found: [Overlap], a: Frozen<Device>, b: Frozen<Device>) {
 
 fn Inventory.mismatches(self) -> List<Frozen<Device>> {
   claim are_the_mismatches(result, @added)
+  claim devices_in_order(result)
 
   prove every device in @added { @added.count_of(device) == 1 }
   var found = List<Frozen<Device>>()

@@ -1,0 +1,156 @@
+// Proves that the findings don't depend on the order in which files arrive.
+part of inventory
+
+// Two inventories that were given the same files, in any two orders, report the same.
+pub proof fn finishing_order_is_ignored(
+  a: Inventory,
+  b: Inventory,
+  order_a: [Export],
+  order_b: [Export],
+) {
+  require is_permutation(order_a, order_b)
+  require a.added == order_a.flat_map(export => export.devices)
+  require b.added == order_b.flat_map(export => export.devices)
+  claim a.findings() == b.findings()
+  claim if a.device_count() returns m and b.device_count() returns n { m == n }
+
+  prove every device: Frozen<Device> { a.added.count_of(device) == b.added.count_of(device) } by {
+    count_by_file(order_a, device)
+    count_by_file(order_b, device)
+    permutation_sum(order_a, order_b, export => export.devices.count_of(device))
+  }
+
+  prove is_permutation(a.added, b.added)
+
+  if a.findings() returns x and b.findings() returns y {
+    same_duplicates(x.duplicates, y.duplicates, a.added, b.added)
+    same_overlaps(x.overlaps, y.overlaps, a.added, b.added)
+    prove is_permutation(x.mismatches, y.mismatches)
+    same_devices(x.mismatches, y.mismatches, b.added)
+  }
+}
+
+proof fn count_by_file(files: [Export], device: Frozen<Device>) {
+  claim files.flat_map(export => export.devices).count_of(device)
+    == files.sum(export => export.devices.count_of(device))
+}
+
+// A device's file and line are part of its order, so the order of arrival has no tie to break.
+proof fn no_ties(all: [Frozen<Device>]) {
+  require all.all_distinct(device => place_of(device))
+  claim every a in all {
+    every b in all { a == b or a.order_in_report() != b.order_in_report() }
+  }
+}
+
+proof fn same_devices(x: [Frozen<Device>], y: [Frozen<Device>], all: [Frozen<Device>]) {
+  require all.all_distinct(device => place_of(device)), every device in y { all.has(device) }
+  require is_permutation(x, y), devices_in_order(x), devices_in_order(y)
+  claim x == y
+
+  no_ties(all)
+  permutation_sorted(x, y, (a, b) => is_before(a, b))
+}
+
+proof fn same_duplicates(
+  x: [Duplicate],
+  y: [Duplicate],
+  all_x: [Frozen<Device>],
+  all_y: [Frozen<Device>],
+) {
+  require is_permutation(all_x, all_y), all_y.all_distinct(device => place_of(device))
+  require are_the_duplicates(x, all_x), duplicates_in_order(x)
+  require are_the_duplicates(y, all_y), duplicates_in_order(y)
+  claim x == y
+
+  prove every key: Text { is_permutation(with_tag(all_x, key), with_tag(all_y, key)) }
+  prove every key: Text { with_tag(all_x, key).size == with_tag(all_y, key).size }
+  prove every p in x {
+    every q in y {
+      if p.tag_key == q.tag_key { p == q }
+    }
+  } by {
+    prove is_permutation(p.devices, q.devices)
+    same_devices(p.devices, q.devices, all_y)
+  }
+
+  prove every p in x { y.has(p) } by {
+    prove x.count(duplicate => duplicate.tag_key == p.tag_key) > 0
+    prove y.count(duplicate => duplicate.tag_key == p.tag_key) > 0
+  }
+
+  prove every q in y { x.has(q) } by {
+    prove y.count(duplicate => duplicate.tag_key == q.tag_key) > 0
+    prove x.count(duplicate => duplicate.tag_key == q.tag_key) > 0
+  }
+
+  tags_rise(x, all_x)
+  tags_rise(y, all_y)
+  same_members_sorted(x, y, (a, b) => a.tag_key < b.tag_key)
+}
+
+proof fn tags_rise(found: [Duplicate], all: [Frozen<Device>]) {
+  require are_the_duplicates(found, all), duplicates_in_order(found)
+  claim found.strictly_sorted((a, b) => a.tag_key < b.tag_key)
+
+  prove every j in 0..found.size {
+    every i in 0..j { found[i].tag_key != found[j].tag_key }
+  } by {
+    later = found[j]
+    counted_twice(found, i, j, duplicate => duplicate.tag_key == later.tag_key)
+  }
+}
+
+proof fn counted_twice<T: Exact>(xs: [T], i: Int, j: Int, test: fn(T) -> Bool) {
+  require 0 <= i < j < xs.size
+  claim if test(xs[i]) and test(xs[j]) { xs.count(test) >= 2 }
+
+  count_join(xs[..j], xs[j..], test)
+}
+
+proof fn same_overlaps(
+  x: [Overlap],
+  y: [Overlap],
+  all_x: [Frozen<Device>],
+  all_y: [Frozen<Device>],
+) {
+  require is_permutation(all_x, all_y), all_y.all_distinct(device => place_of(device))
+  require are_the_overlaps(x, all_x), overlaps_in_order(x)
+  require are_the_overlaps(y, all_y), overlaps_in_order(y)
+  claim x == y
+
+  prove are_the_overlaps(x, all_y)
+  prove every overlap in x { y.has(overlap) } by { has_overlap(x, y, all_y, overlap) }
+  prove every overlap in y { x.has(overlap) } by { has_overlap(y, x, all_y, overlap) }
+
+  overlaps_rise(x, all_y)
+  overlaps_rise(y, all_y)
+  same_members_sorted(x, y, (a, b) => is_overlap_before(a, b))
+}
+
+proof fn has_overlap(x: [Overlap], y: [Overlap], all: [Frozen<Device>], overlap: Overlap) {
+  require are_the_overlaps(x, all), overlaps_in_order(x), x.has(overlap)
+  require are_the_overlaps(y, all), overlaps_in_order(y)
+  claim y.has(overlap)
+
+  prove x.count(other => is_between(other, overlap.lower, overlap.upper)) > 0
+  prove y.count(other => is_between(other, overlap.lower, overlap.upper)) > 0
+}
+
+proof fn overlaps_rise(found: [Overlap], all: [Frozen<Device>]) {
+  require all.all_distinct(device => place_of(device))
+  require are_the_overlaps(found, all), overlaps_in_order(found)
+  claim found.strictly_sorted((a, b) => is_overlap_before(a, b))
+
+  no_ties(all)
+  prove every overlap in found { all.has(overlap.lower) and all.has(overlap.upper) } by {
+    prove found.count(other => is_between(other, overlap.lower, overlap.upper)) > 0
+  }
+
+  prove every j in 0..found.size {
+    every i in 0..j { found[i] != found[j] }
+  } by {
+    later = found[j]
+    counted_twice(found, i, j, other => is_between(other, later.lower, later.upper))
+  }
+}
