@@ -17,6 +17,16 @@ const files_at_once = 64
 shared port Intake = mailbox.Mailbox<Export, ()>
 
 pub fn run(named: [cli.File]) -> Report {
+  // The report has what the inventory found.
+  claim if succeeds {
+    any Inventory.findings(_) returned found { result.findings == found }
+  }
+
+  // Each file is counted as read or listed as failed. That's checked below, on every run.
+  claim if succeeds {
+    any without_repeats(_) returned files { result.files_read + result.failed.size == files.size }
+  }
+
   files = without_repeats(named)
   var stock = Inventory.new()
   with Intake = mailbox.new() {
@@ -31,8 +41,12 @@ pub fn run(named: [cli.File]) -> Report {
 
     // These are in the order of `files`, which is sorted, whichever finished first.
     failed = outcomes.filter_map(outcome => outcome)
+    if stock.file_count() + failed.size != files.size {
+      panic("each file is either added or failed")
+    }
+
     Report {
-      files_read: files.size - failed.size,
+      files_read: stock.file_count(),
       device_count: stock.device_count(),
       findings: stock.findings(),
       failed,
@@ -60,6 +74,16 @@ fn without_repeats(named: [cli.File]) -> List<cli.File> {
 
 // Returns a bad file's failure as a value, since failing would cancel the other files' tasks.
 fn submit(file: cli.File) -> FailedFile? {
+  // Either the inventory gets just what was loaded, or it gets nothing and the file is named.
+  claim if succeeds and result is none { mailbox.call returned _ }
+  claim if succeeds and result is some(failure) {
+    failure.file == file.text() and mailbox.call never called and load failed _
+  }
+
+  claim before mailbox.call<Export, ()>(_, export, _) {
+    last load returned loaded and export == loaded
+  }
+
   name = file.text()
   logging.info("reading", [("file", "{name}")])
   parsed = load(file) catch FailedFile(failure) {
@@ -75,6 +99,9 @@ fn submit(file: cli.File) -> FailedFile? {
 
 // Other threads do both the reading and the parsing, so a slow or large file holds up no other.
 fn load(file: cli.File) -> Export {
+  claim if succeeds { result.file == file.text() }
+  claim if fails FailedFile(failure) { failure.file == file.text() }
+
   name = file.text()
   text = cores.without_blocking(() => io.read_text(file.path())) catch io.Error(problem) {
     fail FailedFile { file: name, reason: "{problem.reason}" }

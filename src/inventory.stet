@@ -56,6 +56,8 @@ fn Inventory.add_device(edit self, device: Frozen<Device>) {
   @by_rack.get_or_insert(device.entry.rack_id(), []).push(device)
 }
 
+pub fn Inventory.file_count(self) -> Int { @files.size }
+
 pub fn Inventory.device_count(self) -> Int {
   claim result == @added.size
 

@@ -30,6 +30,11 @@ fn exit_code(outcome: Report) -> u8 {
 }
 
 fn main() -> u8 {
+  // A failure or a finding can't be lost on the way to the exit code. 3 is for a lost report.
+  claim if succeeds {
+    every audit.run(_) returned outcome { result == exit_code(outcome) or result == 3 }
+  }
+
   options = cli.read<Options>("rack-audit") catch e { return cli.report(e) }
   outcome = audit.run(options.files)
   io.with_stdout(add => outcome.write(line => add("{line}\n"))) catch e {

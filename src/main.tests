@@ -109,6 +109,30 @@ fn write_rival_exports() {
   }
 }
 
+test "when the disk fails, a file is either audited in full or named" with scenarios {
+  with_exports(() => {
+    write_rival_exports()
+
+    // A program that's killed can't report anything.
+    ran = simulate(except: [:crash, :power_loss], () => run_command("a b c"))
+    is_lost = ran.stderr.contains("rack-audit: the report is incomplete")
+    expect is_lost == (ran.exit_code == 3)
+    if is_lost { return }
+
+    audited = ["a", "b", "c"].filter(file => not ran.stdout.contains("Not audited: {file}: "))
+    expect ran.exit_code == if audited.size == 3 { 1 } else { 2 }
+    if not audited.is_empty() {
+      expect findings_in(ran.stdout) == findings_in(run_command(audited.join(" ")).stdout)
+    }
+  })
+}
+
+fn findings_in(report: Str) -> List<Text> {
+  report.lines()
+    .filter(line => not line.starts_with("Not audited: ") and not line.starts_with("Audited "))
+    .map(line => "{line}")
+}
+
 test "the report is the same whatever order the tasks run in" with scenarios {
   with_exports(() => {
     write_rival_exports()
