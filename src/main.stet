@@ -35,6 +35,10 @@ fn main() -> u8 {
     every audit.run(_) returned outcome { result == exit_code(outcome) or result == 3 }
   }
 
+  claim if succeeds and result != 3 {
+    after audit.run(_) returned outcome { Report.write(outcome, _) returned _ }
+  }
+
   options = cli.read<Options>("rack-audit") catch e { return cli.report(e) }
   outcome = audit.run(options.files)
   io.with_stdout(add => outcome.write(line => add("{line}\n"))) catch e {

@@ -10,6 +10,30 @@ pub data Report { files_read: Int, device_count: Int, findings: Findings, failed
 
 // Passes the report to `print` a line at a time, without line endings.
 pub fn Report.write<E>(self, print: fn(Str) fails E) {
+  // Each finding is written with all of its devices, and nothing else is written as a finding.
+  claim if succeeds {
+    every duplicate in @findings.duplicates { write_finding(_, duplicate.devices, _) returned _ }
+  }
+
+  claim if succeeds {
+    every overlap in @findings.overlaps {
+      write_finding(_, [overlap.lower, overlap.upper], _) returned _
+    }
+  }
+
+  claim if succeeds {
+    every device in @findings.mismatches { write_finding(_, [device], _) returned _ }
+  }
+
+  claim if succeeds {
+    write_finding.calls.size
+      == @findings.duplicates.size + @findings.overlaps.size + @findings.mismatches.size
+  }
+
+  claim if succeeds {
+    every failure in @failed { write_failure(failure, _) returned _ }
+  }
+
   for duplicate in @findings.duplicates {
     tag = duplicate.devices[0].entry.tag else panic("a duplicate's devices have its tag")
     write_finding("Duplicate tag {tag.written}", duplicate.devices, print)
@@ -21,30 +45,43 @@ pub fn Report.write<E>(self, print: fn(Str) fails E) {
 
   for device in @findings.mismatches { write_finding("Front and rear disagree", [device], print) }
 
-  for failure in @failed {
-    print(printf.replace_control_chars("Not audited: {failure.file}: {failure.reason}"))
-  }
+  for failure in @failed { write_failure(failure, print) }
 
   print(@summary())
 }
 
 // Control characters are replaced, so that an export can't forge a line or drive the terminal.
 fn write_finding<E>(heading: Str, involved: [Frozen<Device>], print: fn(Str) fails E) {
+  // Each row of each device gets a line.
+  claim if succeeds {
+    every device in involved {
+      write_row(device.file, device.entry, _) returned _
+        and if device.rear is some(rear) { write_row(device.file, rear, _) returned _ }
+    }
+  }
+
+  claim if succeeds {
+    write_row.calls.size == involved.size + involved.count(device => device.rear is not none)
+  }
+
   print(printf.replace_control_chars(heading))
   for device in involved {
-    print(describe(device.file, device.entry))
-    if device.rear is some(rear) { print(describe(device.file, rear)) }
+    write_row(device.file, device.entry, print)
+    if device.rear is some(rear) { write_row(device.file, rear, print) }
   }
 
   print("")
 }
 
-fn describe(file: Str, entry: Entry) -> Text {
+fn write_failure<E>(failure: FailedFile, print: fn(Str) fails E) {
+  print(printf.replace_control_chars("Not audited: {failure.file}: {failure.reason}"))
+}
+
+fn write_row<E>(file: Str, entry: Entry, print: fn(Str) fails E) {
   place = "site {entry.site.written}, rack {entry.rack.written}, line {entry.line} of {file}"
   tag = entry.tag?.written else "no tag"
-  printf.replace_control_chars(
-    "  {place}: {tag}, {units(entry.span)} {entry.face.name}, {entry.depth.name} depth"
-  )
+  details = "{tag}, {units(entry.span)} {entry.face.name}, {entry.depth.name} depth"
+  print(printf.replace_control_chars("  {place}: {details}"))
 }
 
 fn units(span: Span) -> Text {
