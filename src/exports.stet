@@ -38,50 +38,74 @@ pub fn parse(text: Str) -> List<Entry> {
 // The names are the headings. An export may have them in any order, and others beside them.
 type Column = site | rack | asset_tag | position | height | face | depth
 
+// The rows below an export's header. `places` says where each Column is among a row's cells.
+type Sheet { rows: csv.Reader, width: Size, places: List<Size> }
+
 fn read_entries(text: Str) -> List<Entry> {
-  var rows = csv.named_reader(text, ',')
-  rows.rename_columns(heading => unicode.name_key(heading))
-  if Column.all.first_where(column => not rows.names.has(column.name)) is some(missing) {
-    fail invalid(rows, "the header has no {missing.name} column")
-  }
-
-  var found = List<Entry>()
-  while rows.next() {
-    // A spreadsheet saves a blank row as a line of commas.
-    if rows.row.all(value => value.is_blank()) { continue }
-    found.push(read_entry(rows))
-  }
-
+  var sheet = read_header(text), found = List<Entry>()
+  while next_row(edit sheet.rows) { found.push(read_entry(sheet)) }
   found
 }
 
-fn read_entry(row: csv.Reader) -> Entry {
+// This doesn't use `csv.named_reader`, which refuses a blank row unless it's as wide as the header.
+fn read_header(text: Str) -> Sheet {
+  var rows = csv.reader(text, ',')
+  _ = next_row(edit rows)
+  headings = rows.row.map(heading => unicode.name_key(heading))
+  named = headings.filter(heading => not heading.is_empty())
+  if Set.of(named).size < named.size {
+    fail csv.ParseError { line: rows.line, kind: :duplicate_column }
+  }
+
+  places: List<Size> = Column.all.map(column => {
+    headings.find_where(heading => heading == column.name)
+      else fail invalid(rows, "the header has no {column.name} column")
+  })
+
+  Sheet { rows, width: headings.size, places }
+}
+
+// Skips blank rows, which a spreadsheet saves as lines of commas.
+fn next_row(edit rows: csv.Reader) -> Bool {
+  while rows.next() {
+    if not rows.row.all(value => value.is_blank()) { return true }
+  }
+
+  false
+}
+
+fn read_entry(sheet: Sheet) -> Entry {
+  row = sheet.rows
+  if row.row.size != sheet.width {
+    fail csv.ParseError { line: row.line, kind: :wrong_cell_count }
+  }
+
   Entry {
     line: row.line,
-    site: read_name(row, :site) else fail invalid(row, "site is blank"),
-    rack: read_name(row, :rack) else fail invalid(row, "rack is blank"),
-    tag: read_name(row, :asset_tag),
-    span: Span.from_position(read_count(row, :position), read_count(row, :height))
+    site: read_name(sheet, :site) else fail invalid(row, "site is blank"),
+    rack: read_name(sheet, :rack) else fail invalid(row, "rack is blank"),
+    tag: read_name(sheet, :asset_tag),
+    span: Span.from_position(read_count(sheet, :position), read_count(sheet, :height))
       else fail invalid(row, "position and height are too large"),
-    face: Face.from_name(cell(row, :face).lower_ascii())
+    face: Face.from_name(cell(sheet, :face).lower_ascii())
       else fail invalid(row, "face must be front or rear"),
-    depth: Depth.from_name(cell(row, :depth).lower_ascii())
+    depth: Depth.from_name(cell(sheet, :depth).lower_ascii())
       else fail invalid(row, "depth must be full or half"),
   }
 }
 
-fn read_name(row: csv.Reader, column: Column) -> Name? {
-  written = cell(row, column)
+fn read_name(sheet: Sheet, column: Column) -> Name? {
+  written = cell(sheet, column)
   if written.is_empty() { none } else { Name(written) }
 }
 
-fn read_count(row: csv.Reader, column: Column) -> Int {
-  if cell(row, column).to_int() is some(count) and count >= 1 { return count }
-  fail invalid(row, "{column.name} must be a whole number from 1 up")
+fn read_count(sheet: Sheet, column: Column) -> Int {
+  if cell(sheet, column).to_int() is some(count) and count >= 1 { return count }
+  fail invalid(sheet.rows, "{column.name} must be a whole number from 1 up")
 }
 
-fn cell(row: csv.Reader, column: Column) -> Str {
-  unicode.trim(row.get(column.name) else panic("the header has every column"))
+fn cell(sheet: Sheet, column: Column) -> Str {
+  unicode.trim(sheet.rows.row[sheet.places[Int(column)]])
 }
 
 fn invalid(row: csv.Reader, reason: Str) -> InvalidExport {

@@ -18,6 +18,17 @@ test "a spreadsheet's export is read, with the lines that an editor shows" {
     == [entry(2, "A", 10, 11, :front, :full), entry(6, "B", 3, 3, :rear, :half)]
 }
 
+test "a blank row is skipped, however many cells it has, even above the header" {
+  blank = each(" ", "\t", ",,", ",,,,,,", ", ,,,,,,,,")
+  expect parse("{blank}\n" + export([blank, "AMS,R1,A,1,1,front,half", blank]))
+    == [entry(4, "A", 1, 1, :front, :half)]
+}
+
+test "columns with no heading are ignored" {
+  text = ",site,rack,asset_tag,position,height,face,depth,\nx,AMS,R1,A,1,1,front,half,y\n"
+  expect parse(text) == [entry(2, "A", 1, 1, :front, :half)]
+}
+
 fn refusal(text: Str) -> Text {
   _ = parse(text) catch problem { return "{problem.line}: {problem.reason}" }
   "accepted"
@@ -35,12 +46,14 @@ test row_refusal {
   "AMS,R1,B,1,1,side,half"                    => "3: face must be front or rear"
   "AMS,R1,B,1,1,front,"                       => "3: depth must be full or half"
   "AMS,R1,B,1"                                => "3: a row has a different number of cells than the header"
+  "AMS,R1,B,1,1,front,half,"                  => "3: a row has a different number of cells than the header"
   "AMS,R1,\"B,1,1,front,half"                 => "3: a quote isn't closed"
 }
 
 test refusal {
   ""            => "1: the header has no site column"
   "site,rack,asset_tag,position,height,face\n" => "1: the header has no depth column"
+  " \n,,\n"     => "2: the header has no site column"
   "site,Site\n" => "1: two columns have the same name"
 }
 
