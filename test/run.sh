@@ -34,6 +34,12 @@ expect_text out 'Not audited: missing.csv: no such file or folder'
 expect_text out 'Not audited: folder: '
 expect_text out 'Duplicate tag A'
 
+# A link is another name for its file.
+ln ams.csv hard.csv
+ln -s ams.csv soft.csv
+expect_exit 0 "$PROGRAM" soft.csv hard.csv ams.csv
+expect_text out 'Audited 1 device in 1 file'
+
 if [ -w /dev/full ]; then
   expect_exit 3 sh -c '"$PROGRAM" ams.csv > /dev/full'
 fi

@@ -1,0 +1,146 @@
+#!/usr/bin/env python3
+# Compares the whole report on a large, untidy estate with one that's worked out here from NOTES.md.
+# The model in src/ only sees a few tidy rows. This has a tag on over a thousand devices, racks with
+# hundreds of devices from many files, and more failed files than are read at once.
+import csv
+import itertools
+import os
+import random
+import subprocess
+from collections import defaultdict, namedtuple
+
+COLUMNS = ["site", "rack", "asset_tag", "position", "height", "face", "depth", "notes"]
+Row = namedtuple("Row", ["file", "line", *COLUMNS])
+rng = random.Random(5)
+
+
+def random_rows(is_long):
+    rows = []
+    for _ in range(3000 if is_long else rng.randrange(40)):
+        is_crowded = rng.random() < 0.15
+        row = {
+            "site": "Zürich" if is_crowded else f"Site{rng.randrange(12)}",
+            "rack": f"R{rng.randrange(3 if is_crowded else 30)}",
+            "asset_tag": rng.choice(["", "N/A", *(f"T{rng.randrange(n)}" for n in [3000, 10**6])]),
+            "position": rng.randint(1, 120),
+            "height": rng.choice([1, 1, 2, 4, 45]),
+            "face": rng.choice(["front", "rear"]),
+            "depth": rng.choice(["full", "half"]),
+            "notes": rng.choice(["", "spare, old", "two\nlines"]),
+        }
+        if rng.random() < 0.5:
+            rows.append(row)
+        else:
+            moved = rng.choice([{}, {}, {"position": row["position"] + 1}, {"height": 3}])
+            rows.append({**row, "depth": "full", "face": "front"})
+            rows.append({**row, "depth": "full", "face": "rear", **moved})
+    rng.shuffle(rows)
+    for row, column in itertools.product(rows, ["site", "rack", "asset_tag"]):
+        row[column] = rng.choice([str, str.lower, str.upper])(row[column])
+    return rows
+
+
+# Returns the rows with their places, and the line that follows them.
+def write_export(file, rows, ending):
+    columns, placed, line = rng.sample(COLUMNS, len(COLUMNS)), [], 2
+    with open(file, "w", encoding="utf-8", newline="") as export:
+        out = csv.writer(export, lineterminator=rng.choice(["\n", "\r\n"]))
+        out.writerow(columns)
+        for row in rows:
+            if rng.random() < 0.05:
+                out.writerow([" "] * rng.randrange(10))
+                line += 1
+            out.writerow(f"{row[column]}{' ' * rng.randrange(2)}" for column in columns)
+            placed.append(Row(file, line, **row))
+            line += 1 + row["notes"].count("\n")
+        export.write(ending)
+    return placed, line
+
+
+def rack(row):
+    return row.site.lower(), row.rack.lower()
+
+
+def units(row):
+    return range(row.position, row.position + row.height)
+
+
+def grouped(items, key):
+    groups = defaultdict(list)
+    for item in items:
+        groups[key(item)].append(item)
+    return groups
+
+
+# Each device is a tuple of its rows, with the front first.
+def join(rows):
+    groups = grouped(rows, lambda row: (row.file, rack(row), row.asset_tag.lower()))
+    for (_, _, tag), left in groups.items():
+        fronts = [row for row in left if (row.depth, row.face) == ("full", "front")]
+        rears = [row for row in left if (row.depth, row.face) == ("full", "rear")]
+        for must_agree in [True, False] if tag else [True]:
+            for front, rear in itertools.product(fronts, rears):
+                can_join = units(front) == units(rear) or not must_agree
+                if can_join and front in left and rear in left:
+                    left.remove(front)
+                    left.remove(rear)
+                    yield front, rear
+        yield from ((row,) for row in left)
+
+
+def space(device):
+    faces = ["front", "rear"] if device[0].depth == "full" else [device[0].face]
+    return {(unit, face) for row in device for unit in units(row) for face in faces}
+
+
+def finding(heading, *devices):
+    yield heading
+    for row in itertools.chain(*devices):
+        top = f"-U{units(row)[-1]}" if row.height > 1 else ""
+        yield (
+            f"  site {row.site}, rack {row.rack}, line {row.line} of {row.file}: "
+            f"{row.asset_tag or 'no tag'}, U{row.position}{top} {row.face}, {row.depth} depth"
+        )
+    yield ""
+
+
+files, rows, failures = [f"{n}.csv" for n in range(200)], [], []
+for n, file in enumerate(files):
+    is_bad = n % 3 == 1
+    placed, end = write_export(file, random_rows(n == 0), "cut,short\n" if is_bad else "")
+    if is_bad:
+        reason = "a row has a different number of cells than the header"
+        failures.append((file, f"line {end}: {reason}"))
+    else:
+        rows += placed
+
+devices = sorted(join(rows), key=lambda d: (rack(d[0]), min(r.position for r in d), d[0][:2]))
+tags = grouped(devices, lambda device: device[0].asset_tag.lower())
+duplicates = [tags[tag] for tag in sorted(tags) if tag and len(tags[tag]) > 1]
+overlaps = [
+    (a, b)
+    for in_rack in grouped(devices, lambda device: rack(device[0])).values()
+    for (a, used), (b, wanted) in itertools.combinations([(d, space(d)) for d in in_rack], 2)
+    if used & wanted
+]
+mismatches = [device for device in devices if units(device[0]) != units(device[-1])]
+assert max(map(len, duplicates)) > 1000 and len(overlaps) > 10_000 and len(mismatches) > 500
+
+expected = [
+    *(line for d in duplicates for line in finding(f"Duplicate tag {d[0][0].asset_tag}", *d)),
+    *(line for pair in overlaps for line in finding("Overlapping devices", *pair)),
+    *(line for device in mismatches for line in finding("Front and rear disagree", device)),
+    *(f"Not audited: {file}: {reason}" for file, reason in sorted(failures)),
+    f"Audited {len(devices):,} devices in {len(files) - len(failures)} files: "
+    f"{len(duplicates):,} duplicate tags, {len(overlaps):,} overlaps, "
+    f"{len(mismatches):,} face mismatches. {len(failures)} files failed.",
+]
+
+for _ in range(3):
+    rng.shuffle(files)
+    command = [os.environ["PROGRAM"], *files]
+    audit = subprocess.run(command, capture_output=True, encoding="utf-8", timeout=120)
+    assert audit.returncode == 2, audit.stderr
+    lines = itertools.zip_longest(audit.stdout.splitlines(), expected)
+    for number, (got, wanted) in enumerate(lines):
+        assert got == wanted, f"line {number + 1} of the report is {got!r}, and not {wanted!r}"
