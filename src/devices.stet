@@ -77,21 +77,6 @@ pub proof fn have_own_lines(devices: [Device], listed: [Entry]) {
   claim devices.all_distinct(device => device.entry.line)
 
   prove every entry in listed { listed.count_of(entry) == 1 }
-  prove every device in devices {
-    holders(devices, device.entry) > 0 and listed.has(device.entry)
-  }
-
-  prove every i in 0..devices.size {
-    every j in 0..i { devices[i].entry != devices[j].entry }
-  } by {
-    prove holders(devices[..i], devices[j].entry) > 0
-      and holders(devices[i..], devices[i].entry) > 0
-    count_join(
-      devices[..i],
-      devices[i..],
-      device => device.entry == devices[i].entry or device.rear == devices[i].entry,
-    )
-  }
 }
 
 // The usual case: a front and a rear that have no other partner in their file become one device. So

@@ -17,10 +17,6 @@ pub fn Export.new(file: Str, listed: [Entry]) -> Export {
   claim result.file == file
   claim result.devices == devices.assemble(file, listed).map(device => Frozen.of(device))
 
-  prove every i in 0..listed.size {
-    every j in 0..i { listed[j].line < listed[i].line }
-  }
-
   joined = devices.assemble(file, listed)
   proof devices.have_own_lines(joined, listed)
   var frozen = List<Frozen<Device>>()

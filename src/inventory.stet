@@ -182,15 +182,9 @@ fn Inventory.overlaps(self) -> List<Overlap> {
   for _, rack in @by_rack {
     invariant every a: Frozen<Device> {
       every b: Frozen<Device> {
-        found.count(overlap => is_between(overlap, a, b))
-          == if @added.has(a)
-              and @added.has(b)
-              and must_report(a, b)
-              and not _rest.has(a.entry.rack_id()) {
-                1
-              } else {
-                0
-              }
+        found.count(overlap => is_between(overlap, a, b)) == Int(
+          @added.has(a) and @added.has(b) and must_report(a, b) and not _rest.has(a.entry.rack_id())
+        )
       }
     }
 
@@ -266,20 +260,6 @@ proof fn each_pair_once(found: [Overlap], rack: [Frozen<Device>]) {
   }
 
   claim are_the_overlaps(found, rack)
-
-  prove every a: Frozen<Device> {
-    every b: Frozen<Device> { found.count(overlap => is_between(overlap, a, b)) <= 1 }
-  } by {
-    at_most_once(found, a, b)
-  }
-}
-
-proof fn at_most_once(found: [Overlap], a: Frozen<Device>, b: Frozen<Device>) {
-  require every i in 0..found.size {
-    every j in 0..i { not is_between(found[i], found[j].lower, found[j].upper) }
-  }
-
-  claim found.count(overlap => is_between(overlap, a, b)) <= 1
 }
 
 fn Inventory.mismatches(self) -> List<Frozen<Device>> {

@@ -19,6 +19,8 @@ pub fn find(rack: [Frozen<Device>]) -> List<(Size, Size)> {
   for lower in 0..rack.size {
     for upper in lower + 1..rack.size {
       invariant every i in 0..lower { has_conflicts_of(pairs, rack, i, rack.size) }
+
+      // With the `break` below, this is why stopping early misses nothing.
       invariant has_conflicts_of(pairs, rack, lower, upper)
       invariant has_no_repeats(pairs)
         and every pair in pairs { pair.0 < lower or (pair.0 == lower and pair.1 < upper) }

@@ -17,7 +17,6 @@ pub proof fn finishing_order_is_ignored(
   prove every device: Frozen<Device> { a.added.count_of(device) == b.added.count_of(device) } by {
     count_by_file(order_a, device)
     count_by_file(order_b, device)
-    permutation_sum(order_a, order_b, export => export.devices.count_of(device))
   }
 
   prove is_permutation(a.added, b.added)
@@ -49,7 +48,7 @@ proof fn same_devices(x: [Frozen<Device>], y: [Frozen<Device>], all: [Frozen<Dev
   claim x == y
 
   no_ties(all)
-  permutation_sorted(x, y, (a, b) => is_before(a, b))
+  permutation_sorted(x, y, (a, b) => is_before(a, b))  // With no ties, there's one sorted order.
 }
 
 proof fn same_duplicates(
@@ -64,7 +63,6 @@ proof fn same_duplicates(
   claim x == y
 
   prove every key: Text { is_permutation(with_tag(all_x, key), with_tag(all_y, key)) }
-  prove every key: Text { with_tag(all_x, key).size == with_tag(all_y, key).size }
   prove every p in x {
     every q in y {
       if p.tag_key == q.tag_key { p == q }
@@ -74,38 +72,7 @@ proof fn same_duplicates(
     same_devices(p.devices, q.devices, all_y)
   }
 
-  prove every p in x { y.has(p) } by {
-    prove x.count(duplicate => duplicate.tag_key == p.tag_key) > 0
-    prove y.count(duplicate => duplicate.tag_key == p.tag_key) > 0
-  }
-
-  prove every q in y { x.has(q) } by {
-    prove y.count(duplicate => duplicate.tag_key == q.tag_key) > 0
-    prove x.count(duplicate => duplicate.tag_key == q.tag_key) > 0
-  }
-
-  tags_rise(x, all_x)
-  tags_rise(y, all_y)
   same_members_sorted(x, y, (a, b) => a.tag_key < b.tag_key)
-}
-
-proof fn tags_rise(found: [Duplicate], all: [Frozen<Device>]) {
-  require are_the_duplicates(found, all), duplicates_in_order(found)
-  claim found.strictly_sorted((a, b) => a.tag_key < b.tag_key)
-
-  prove every j in 0..found.size {
-    every i in 0..j { found[i].tag_key != found[j].tag_key }
-  } by {
-    later = found[j]
-    counted_twice(found, i, j, duplicate => duplicate.tag_key == later.tag_key)
-  }
-}
-
-proof fn counted_twice<T: Exact>(xs: [T], i: Int, j: Int, test: fn(T) -> Bool) {
-  require 0 <= i < j < xs.size
-  claim if test(xs[i]) and test(xs[j]) { xs.count(test) >= 2 }
-
-  count_join(xs[..j], xs[j..], test)
 }
 
 proof fn same_overlaps(
@@ -121,10 +88,12 @@ proof fn same_overlaps(
 
   prove are_the_overlaps(x, all_y)
   prove every overlap in x { y.has(overlap) } by { has_overlap(x, y, all_y, overlap) }
-  prove every overlap in y { x.has(overlap) } by { has_overlap(y, x, all_y, overlap) }
 
   overlaps_rise(x, all_y)
-  overlaps_rise(y, all_y)
+
+  // The same goes for y.
+  prove every overlap in y { x.has(overlap) } by { has_overlap(y, x, all_y, overlap) }
+  overlaps_rise(y, all_y)  // So both are in strict order, with the same members.
   same_members_sorted(x, y, (a, b) => is_overlap_before(a, b))
 }
 
@@ -133,7 +102,6 @@ proof fn has_overlap(x: [Overlap], y: [Overlap], all: [Frozen<Device>], overlap:
   require are_the_overlaps(y, all), overlaps_in_order(y)
   claim y.has(overlap)
 
-  prove x.count(other => is_between(other, overlap.lower, overlap.upper)) > 0
   prove y.count(other => is_between(other, overlap.lower, overlap.upper)) > 0
 }
 
@@ -143,14 +111,9 @@ proof fn overlaps_rise(found: [Overlap], all: [Frozen<Device>]) {
   claim found.strictly_sorted((a, b) => is_overlap_before(a, b))
 
   no_ties(all)
-  prove every overlap in found { all.has(overlap.lower) and all.has(overlap.upper) } by {
-    prove found.count(other => is_between(other, overlap.lower, overlap.upper)) > 0
-  }
+  prove every overlap in found { all.has(overlap.lower) and all.has(overlap.upper) }
 
   prove every j in 0..found.size {
     every i in 0..j { found[i] != found[j] }
-  } by {
-    later = found[j]
-    counted_twice(found, i, j, other => is_between(other, later.lower, later.upper))
   }
 }
