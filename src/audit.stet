@@ -27,6 +27,9 @@ pub fn run(named: [cli.File]) -> Report {
     any without_repeats(_) returned files { result.files_read + result.failed.size == files.size }
   }
 
+  // Failed files are in order of name, whichever failed first.
+  claim if succeeds { result.failed.strictly_sorted((a, b) => a.file < b.file) }
+
   files = without_repeats(named)
   var stock = Inventory.new()
   with Intake = mailbox.new() {
@@ -40,6 +43,7 @@ pub fn run(named: [cli.File]) -> Report {
     )
 
     // These are in the order of `files`, which is sorted, whichever finished first.
+    proof failures_keep_order(files, outcomes)
     failed = outcomes.filter_map(outcome => outcome)
     if stock.file_count() + failed.size != files.size {
       panic("each file is either added or failed")
@@ -54,11 +58,33 @@ pub fn run(named: [cli.File]) -> Report {
   }
 }
 
+proof fn failures_keep_order(files: [cli.File], outcomes: [FailedFile?]) {
+  require files.strictly_sorted((a, b) => a.text() < b.text()), outcomes.size <= files.size
+  require every i, outcome in outcomes {
+    if outcome is some(failure) { failure.file == files[i].text() }
+  }
+
+  claim outcomes.filter_map(outcome => outcome).strictly_sorted((a, b) => a.file < b.file)
+  claim every failure in outcomes.filter_map(outcome => outcome) {
+    any i in 0..outcomes.size { failure.file == files[i].text() }
+  }
+
+  if outcomes.size > 0 { failures_keep_order(files, outcomes[..outcomes.size - 1]) }
+}
+
 // Reading one file twice would make every tag in it a duplicate. Of a file's names, this keeps the
 // one that sorts first, so the order of the arguments doesn't matter.
 fn without_repeats(named: [cli.File]) -> List<cli.File> {
+  claim result.strictly_sorted((a, b) => a.text() < b.text())
+
   var files = List<cli.File>(), names = Set<Text>(), stats = Set<io.Stat>()
-  for file in named.sorted_by(file => file.text()) {
+  by_name = named.sorted_by(file => file.text())
+  for at, file in by_name {
+    invariant files.strictly_sorted((a, b) => a.text() < b.text())
+    invariant every kept in files {
+      names.has(kept.text()) and every later in by_name[at..] { kept.text() <= later.text() }
+    }
+
     // A file that can't be looked at is kept, and reading it reports why.
     found = io.stat(file.path()) catch _ { none }
     is_new = names.add(file.text()) and (if found is some(stat) { stats.add(stat) } else { true })

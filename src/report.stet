@@ -8,8 +8,9 @@ pub data FailedFile { file: Text, reason: Text }
 
 pub data Report { files_read: Int, device_count: Int, findings: Findings, failed: List<FailedFile> }
 
-// Passes the report to `print` a line at a time, without line endings.
-pub fn Report.write<E>(self, print: fn(Str) fails E) {
+// Passes the report to `print` a line at a time, without line endings. It uses no port, so equal
+// reports give the same lines.
+pub fn Report.write<E>(self, print: fn(Str) fails E) uses nothing {
   // Each finding is written with all of its devices, and nothing else is written as a finding.
   claim if succeeds {
     every duplicate in @findings.duplicates { write_finding(_, duplicate.devices, _) returned _ }
