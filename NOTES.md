@@ -17,7 +17,7 @@
    back, or that are in different racks.
 3. Each tag that's on more than one device is reported once, with every place where it occurs. The
    front and the rear of one device aren't a duplicate, or an overlap.
-4. I'm told of every full-depth device whose front and rear entries give different positions.
+4. I'm told of every full-depth device whose front and rear entries give different positions, once.
 5. Each finding sends me to the right site, rack and line.
 6. The report is the same, line for line, whatever order the files finish in.
 7. A file that fails is named, the others are still audited, and the run never looks clean.
@@ -34,7 +34,8 @@
 - A device whose faces disagree is checked for overlaps at both positions.
 - Rows for the same site and rack are one rack, even if they're in different files.
 - One bad row fails its whole file. The report gives the first such line, and uses none of that
-  file's devices. A file with only a header is fine, and an empty one fails. Blank rows are skipped.
+  file's devices. A file with only a header is fine, and an empty one fails.
+- A row whose cells are all blank is skipped, however many it has, even above the header.
 - A file that's named twice, by any path, is audited once, under the name that sorts first.
 - Up to 64 files are read at a time. There's no time limit on a read.
 - The report has duplicates by tag, then overlaps and then mismatches by site, rack and unit, and

@@ -54,20 +54,42 @@ NOTES.md has the finer rules.
 
 ## What's checked
 
-**Proved,** for any devices that have been read:
-- Two devices are reported as overlapping if they're in one rack and need the same unit on the same
-  face, and never otherwise. A full-depth device needs both faces.
-- A tag that's on several devices is reported exactly once, with all of those devices and no others.
-  No other tag is reported.
-- Each device whose front and rear differ in position or height is reported, and no other is.
-- Two rows are taken as one device only if they're a full-depth front and a full-depth rear with the
-  same site, rack and tag.
-- The exit code that's chosen for a report is 0 only if it has no findings and no failed files.
+**Proved, from a file's parsed rows to its devices:**
+- Each row is in exactly one device, and no device has a row that the file doesn't.
+- Two rows are one device only if they're a full-depth front and a full-depth rear with the same
+  site, rack and tag. With no tag, they also have to take the same units.
+- Two such rows are never both left single, and if neither has another partner, they're one device.
+  If they take the same units, at least one of them is in a device whose faces agree.
+
+**Proved, from the files that reach the checks to the findings:**
+- Each two devices in one rack that need the same unit on the same face are one overlap, listed
+  once. A full-depth device needs both faces. Nothing else is listed as an overlap.
+- A tag that's on several devices is listed once, with each of those devices once and no others. No
+  other tag is listed.
+- Each device whose front and rear differ in position or height is listed once, and no other is.
+- The same files give the same findings in the same order, and the same count of devices, whatever
+  order they arrive in.
+
+**Proved, around those:**
+- A file's task that ends normally has either sent just what it loaded, or sent nothing and returned
+  a failure with the file's name. Failed files are listed in order of name.
+- Unless writing fails, each finding goes to the code that words it, with every row of its devices,
+  and so does each failed file. That code can't use the clock, or anything else outside the report.
+- After an audit, the exit code is 0 only if the report has no findings and no failed files. Unless
+  it's 3, it's 2 exactly when the report has a failed file.
+
+**Checked on every run,** which stops with a panic if one is false:
+- A file's rows are on rising lines, and no file reaches the checks twice. The proofs about overlaps,
+  mismatches and order rest on these.
+- The files that reached the checks and those that failed add up to the files that were to be read.
 
 **Only tested:**
-- Reading the CSV, comparing names, and joining every front and rear that belong together.
-- That every file's devices reach the checks, and that a failed file is named and stops no other.
-- That each finding is printed once, with the right site, rack and line. Whole reports are compared
-  with a plain model's, on generated exports.
-- That the report doesn't depend on the order in which files finish. One test makes the built
-  program finish four files in every order.
+- Reading the CSV into rows, with the right line for each, and comparing names.
+- Which front gets which rear, when a rack has several of them with one tag.
+- Telling that two names are one file.
+- That what a file's task sends is what reaches the checks, and that a failed or stalled file stops
+  no other. A simulation makes reads fail.
+- The wording of each line, and so that it shows the right site, rack and line. Whole reports are
+  compared with two plain models: one on small generated exports, and one on 200 untidy files.
+- That the printed report as a whole is the same in any finishing order, since no proof follows the
+  files from task to task. One test makes the built program finish four files in every order.
