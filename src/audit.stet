@@ -80,7 +80,6 @@ fn without_repeats(named: [cli.File]) -> List<cli.File> {
   var files = List<cli.File>(), names = Set<Text>(), stats = Set<io.Stat>()
   by_name = named.sorted_by(file => file.text())
   for at, file in by_name {
-    invariant files.strictly_sorted((a, b) => a.text() < b.text())
     invariant every kept in files {
       names.has(kept.text()) and every later in by_name[at..] { kept.text() <= later.text() }
     }

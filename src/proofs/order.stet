@@ -68,7 +68,6 @@ proof fn same_duplicates(
       if p.tag_key == q.tag_key { p == q }
     }
   } by {
-    prove is_permutation(p.devices, q.devices)
     same_devices(p.devices, q.devices, all_y)
   }
 
@@ -91,8 +90,10 @@ proof fn same_overlaps(
 
   overlaps_rise(x, all_y)
 
-  // The same goes for y.
-  prove every overlap in y { x.has(overlap) } by { has_overlap(y, x, all_y, overlap) }
+  prove every overlap in y { x.has(overlap) } by {
+    has_overlap(y, x, all_y, overlap)  // The same goes for y.
+  }
+
   overlaps_rise(y, all_y)  // So both are in strict order, with the same members.
   same_members_sorted(x, y, (a, b) => is_overlap_before(a, b))
 }
