@@ -75,8 +75,8 @@ NOTES.md has the finer rules.
   a failure with the file's name. Failed files are listed in order of name.
 - Unless writing fails, each finding goes to the code that words it, with every row of its devices,
   and so does each failed file. That code can't use the clock, or anything else outside the report.
-- After an audit, the exit code is 0 only if the report has no findings and no failed files. Unless
-  it's 3, it's 2 exactly when the report has a failed file.
+- A valid command line leads to an audit. The exit code is then 0 only if the report has no findings
+  and no failed files. Unless it's 3, it's 2 exactly when the report has a failed file.
 
 **Checked on every run,** which stops with a panic if one is false:
 - A file's rows are on rising lines, and no file reaches the checks twice. The proofs about overlaps,
@@ -86,7 +86,7 @@ NOTES.md has the finer rules.
 **Only tested:**
 - Reading the CSV into rows, with the right line for each, and comparing names.
 - Which front gets which rear, when a rack has several of them with one tag.
-- Telling that two names are one file.
+- That each file on the command line is read, and only once if it has two names.
 - That what a file's task sends is what reaches the checks, and that a failed or stalled file stops
   no other. A simulation makes reads fail.
 - The wording of each line, and so that it shows the right site, rack and line. Whole reports are

@@ -30,6 +30,12 @@ fn exit_code(outcome: Report) -> u8 {
 }
 
 fn main() -> u8 {
+  // A valid command line always leads to an audit of its files.
+  claim if succeeds { cli.read<Options> called }
+  claim if succeeds {
+    after cli.read<Options>(_, _, _, _, _) returned options { audit.run(options.files) returned _ }
+  }
+
   // A failure or a finding can't be lost on the way to the exit code. 3 is for a lost report.
   claim if succeeds {
     every audit.run(_) returned outcome { result == exit_code(outcome) or result == 3 }
