@@ -1,4 +1,5 @@
 // These tests run the real main on a simulated machine.
+import sim
 import server/scenarios { CommandResult, run_command, start_command, write_file }
 import ./model
 import ./samples { export }
@@ -139,5 +140,19 @@ test "the report is the same whatever order the tasks run in" with scenarios {
     usual = run_command("a b c bad.csv gone.csv")
     ran = simulate(only: [], () => run_command("a b c bad.csv gone.csv"))
     expect ran.stdout == usual.stdout and ran.exit_code == 2
+  })
+}
+
+test "a file that's written to while its two names are compared is audited once" with scenarios {
+  with_exports(() => {
+    (ran, _) = sim.pause_at_file_operation(
+      2,
+      1m,
+      () => run_command("./ams.csv ams.csv"),
+      _ => write_file("ams.csv", export(["AMS,R1,A,1,2,front,full"])),
+    )
+
+    expect ran.stdout
+      == "Audited 1 device in 1 file: 0 duplicate tags, 0 overlaps, 0 face mismatches.\n"
   })
 }
