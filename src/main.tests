@@ -1,6 +1,6 @@
 // These tests run the real main on a simulated machine.
 import sim
-import server/scenarios { CommandResult, run_command, start_command, write_file }
+import server/scenarios { CommandResult, remove_file, run_command, start_command, write_file }
 import ./model
 import ./samples { export }
 
@@ -154,5 +154,45 @@ test "a file that's written to while its two names are compared is audited once"
 
     expect ran.stdout
       == "Audited 1 device in 1 file: 0 duplicate tags, 0 overlaps, 0 face mismatches.\n"
+  })
+}
+
+type Change = rewritten | replaced | removed | created
+
+test "whenever a file with two names changes, it's audited once or named" with scenarios {
+  with_exports(() => {
+    change = each(Change.all)
+    operation = each(1..=last_operation)
+    rows = ["LHR,R1,L,1,1,front,half"]
+    if change != :created { write_file("lhr.csv", export(rows + [""])) }
+    (ran, changed) = sim.pause_at_file_operation(
+      operation,
+      1m,
+      () => run_command("./lhr.csv ams.csv lhr.csv"),
+      _ => {
+        if change is :replaced | :removed { remove_file("lhr.csv") }
+        if change != :removed { write_file("lhr.csv", export(rows)) }
+      },
+    )
+
+    if operation == last_operation { expect changed is none }  // So none was left out.
+
+    summary = ran.stdout.lines().last() else ""
+    if change is :removed | :created and ran.exit_code == 2 {
+      expect ran.stdout.contains("lhr.csv: no such file or folder")
+      expect summary.starts_with("Audited 1 device in 1 file: {nothing_found}")
+    } else {
+      expect summary == "Audited 2 devices in 2 files: {nothing_found}" and ran.exit_code == 0
+    }
+  })
+}
+
+const last_operation = 40
+const nothing_found = "0 duplicate tags, 0 overlaps, 0 face mismatches."
+
+test "when the disk fails, a file with two names isn't audited twice" with scenarios {
+  with_exports(() => {
+    ran = simulate(except: [:crash, :power_loss], () => run_command("./ams.csv ams.csv"))
+    expect findings_in(ran.stdout).is_empty()
   })
 }
