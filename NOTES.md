@@ -37,6 +37,7 @@
   file's devices. A file with only a header is fine, and an empty one fails.
 - A row whose cells are all blank is skipped, however many it has, even above the header.
 - A file that's named twice, by any path, is audited once, under the name that sorts first.
+  That's decided as the audit starts. A file fails if it can't be looked at then, or keeps changing.
 - Up to 64 files are read at a time. There's no time limit on a read.
 - The report has duplicates by tag, then overlaps and then mismatches by site, rack and unit, and
   then failed files by name. Names sort as text, so R10 comes before R2. The order of the arguments

@@ -9,6 +9,7 @@ import server/mailbox
 import ./exports { Export }
 import ./inventory { Inventory }
 import ./report { FailedFile, Report }
+import ./sources { Source }
 
 // This bounds the open files and the text in memory. Further files wait for their turn.
 const files_at_once = 64
@@ -24,19 +25,19 @@ pub fn run(named: [cli.File]) -> Report {
 
   // Each file is counted as read or listed as failed. That's checked below, on every run.
   claim if succeeds {
-    any without_repeats(_) returned files { result.files_read + result.failed.size == files.size }
+    any sources.find(_) returned files { result.files_read + result.failed.size == files.size }
   }
 
   // Failed files are in order of name, whichever failed first.
   claim if succeeds { result.failed.strictly_sorted((a, b) => a.file < b.file) }
 
-  files = without_repeats(named)
+  files = sources.find(named)
   var stock = Inventory.new()
   with Intake = mailbox.new() {
     (_, outcomes) = tasks.all(
       () => mailbox.serve(Intake, export => stock.add(export)),
       () => {
-        outcomes = tasks.map(files, max_tasks: files_at_once, file => submit(file))
+        outcomes = tasks.map(files, max_tasks: files_at_once, source => submit(source))
         Intake.close()
         outcomes
       },
@@ -58,60 +59,36 @@ pub fn run(named: [cli.File]) -> Report {
   }
 }
 
-proof fn failures_keep_order(files: [cli.File], outcomes: [FailedFile?]) {
-  require files.strictly_sorted((a, b) => a.text() < b.text()), outcomes.size <= files.size
+proof fn failures_keep_order(files: [Source], outcomes: [FailedFile?]) {
+  require files.strictly_sorted((a, b) => a.file.text() < b.file.text())
+  require outcomes.size <= files.size
   require every i, outcome in outcomes {
-    if outcome is some(failure) { failure.file == files[i].text() }
+    if outcome is some(failure) { failure.file == files[i].file.text() }
   }
 
   claim outcomes.filter_map(outcome => outcome).strictly_sorted((a, b) => a.file < b.file)
   claim every failure in outcomes.filter_map(outcome => outcome) {
-    any i in 0..outcomes.size { failure.file == files[i].text() }
+    any i in 0..outcomes.size { failure.file == files[i].file.text() }
   }
 
   if outcomes.size > 0 { failures_keep_order(files, outcomes[..outcomes.size - 1]) }
 }
 
-// Reading one file twice would make every tag in it a duplicate. Of a file's names, this keeps the
-// one that sorts first, so the order of the arguments doesn't matter.
-fn without_repeats(named: [cli.File]) -> List<cli.File> {
-  claim result.strictly_sorted((a, b) => a.text() < b.text())
-
-  var files = List<cli.File>(), names = Set<Text>(), stats = Set<io.Stat>()
-  by_name = named.sorted_by(file => file.text())
-  for at, file in by_name {
-    invariant every kept in files {
-      names.has(kept.text()) and every later in by_name[at..] { kept.text() <= later.text() }
-    }
-
-    // A file that can't be looked at is kept, and reading it reports why.
-    found = io.stat(file.path()) catch _ { none }
-    is_new = names.add(file.text()) and (if found is some(stat) { stats.add(stat) } else { true })
-    if is_new {
-      files.push(file)
-    } else {
-      logging.warn("skipped a repeat", [("file", "{file.text()}")])
-    }
-  }
-
-  files
-}
-
 // Returns a bad file's failure as a value, since failing would cancel the other files' tasks.
-fn submit(file: cli.File) -> FailedFile? {
+fn submit(source: Source) -> FailedFile? {
   // Either the inventory gets just what was loaded, or it gets nothing and the file is named.
   claim if succeeds and result is none { mailbox.call returned _ }
   claim if succeeds and result is some(failure) {
-    failure.file == file.text() and mailbox.call never called and load failed _
+    failure.file == source.file.text() and mailbox.call never called and load failed _
   }
 
   claim before mailbox.call<Export, ()>(_, export, _) {
     last load returned loaded and export == loaded
   }
 
-  name = file.text()
+  name = source.file.text()
   logging.info("reading", [("file", "{name}")])
-  parsed = load(file) catch FailedFile(failure) {
+  parsed = load(source) catch FailedFile(failure) {
     logging.error("failed", [("file", "{name}"), ("reason", "{failure.reason}")])
     return failure
   }
@@ -123,12 +100,14 @@ fn submit(file: cli.File) -> FailedFile? {
 }
 
 // Other threads do both the reading and the parsing, so a slow or large file holds up no other.
-fn load(file: cli.File) -> Export {
-  claim if succeeds { result.file == file.text() }
-  claim if fails FailedFile(failure) { failure.file == file.text() }
+fn load(source: Source) -> Export {
+  claim if succeeds { result.file == source.file.text() }
+  claim if fails FailedFile(failure) { failure.file == source.file.text() }
 
-  name = file.text()
-  text = cores.without_blocking(() => io.read_text(file.path())) catch io.Error(problem) {
+  name = source.file.text()
+  if source.target is :unknown(reason) { fail FailedFile { file: name, reason } }
+
+  text = cores.without_blocking(() => io.read_text(source.file.path())) catch io.Error(problem) {
     fail FailedFile { file: name, reason: "{problem.reason}" }
   }
 

@@ -40,6 +40,10 @@ ln -s ams.csv soft.csv
 expect_exit 0 "$PROGRAM" soft.csv hard.csv ams.csv
 expect_text out 'Audited 1 device in 1 file'
 
+# A pipe is one file too, though its time changes as it's filled.
+{ cat ams.csv; yes '' | head -n 100000; } | expect_exit 0 "$PROGRAM" /dev/stdin /dev/fd/0
+expect_text out 'Audited 1 device in 1 file'
+
 if [ -w /dev/full ]; then
   expect_exit 3 sh -c '"$PROGRAM" ams.csv > /dev/full'
 fi
