@@ -196,3 +196,10 @@ test "when the disk fails, a file with two names isn't audited twice" with scena
     expect findings_in(ran.stdout).is_empty()
   })
 }
+
+test "a zero-width space after a tag doesn't hide a duplicate" with scenarios {
+  with_exports(() => {
+    write_file("fra.csv", export(["FRA,R1,A\u{200b},1,1,front,half"]))
+    expect run_command("ams.csv fra.csv").stdout.starts_with(duplicate_a)
+  })
+}
