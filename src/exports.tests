@@ -24,6 +24,22 @@ test "a blank row is skipped, however many cells it has, even above the header" 
     == [entry(4, "A", 1, 1, :front, :half)]
 }
 
+// A line break in a cell moves the rows below it.
+fn without_lines(text: Str) -> List<Entry> { parse(text).map(row => Entry { ..row, line: 0 }) }
+
+test "whatever makes a row blank is also ignored at either end of any cell" {
+  rows = ["AMS,R1,A,10,2,front,full", "AMS,R1,,3,1,rear,half"]
+  for code in 0..=0x10ffff {
+    blank = "{Char.of(u32(code)) else continue}"
+    if not blank.is_blank() { continue }
+
+    padded = export(rows)
+      .lines()
+      .map(line => line.split(',').map(value => "\"{blank}{value}{blank}\"").join(","))
+    expect without_lines(padded.join("\n")) == without_lines(export(rows))
+  }
+}
+
 test "columns with no heading are ignored" {
   text = ",site,rack,asset_tag,position,height,face,depth,\nx,AMS,R1,A,1,1,front,half,y\n"
   expect parse(text) == [entry(2, "A", 1, 1, :front, :half)]
