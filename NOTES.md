@@ -24,7 +24,8 @@
 
 ## Other rules
 - Sites, racks, tags, headings, faces and depths are compared without regard to case or to spaces
-  at either end. Nothing else is evened out, so R1 and R01 are two racks.
+  at either end, even zero-width ones. An accented letter may be typed as one character or two.
+  Nothing else is evened out, so R1 and R01 are two racks.
 - Only a blank tag means "no tag". A placeholder such as N/A is a tag like any other.
 - A front and a rear are joined only within one file. If a rack has several with one tag, those at
   the same position are joined first, and the rest in the order of their lines.

@@ -47,7 +47,7 @@ fn read_entries(text: Str) -> List<Entry> {
 fn read_header(text: Str) -> Sheet {
   var rows = csv.reader(text, ',')
   _ = next_row(edit rows)
-  headings = rows.row.map(heading => unicode.name_key(heading))
+  headings = rows.row.map(heading => unicode.name_key(trim(heading)))
   named = headings.filter(heading => not heading.is_empty())
   if Set.of(named).size < named.size {
     fail csv.ParseError { line: rows.line, kind: :duplicate_column }
@@ -64,7 +64,7 @@ fn read_header(text: Str) -> Sheet {
 // Skips blank rows, which a spreadsheet saves as lines of commas.
 fn next_row(edit rows: csv.Reader) -> Bool {
   while rows.next() {
-    if not rows.row.all(value => value.is_blank()) { return true }
+    if not rows.row.all(value => trim(value).is_empty()) { return true }
   }
 
   false
@@ -100,8 +100,14 @@ fn read_count(sheet: Sheet, column: Column) -> Int {
   fail invalid(sheet.rows, "{column.name} must be a whole number from 1 up")
 }
 
-fn cell(sheet: Sheet, column: Column) -> Str {
-  unicode.trim(sheet.rows.row[sheet.places[Int(column)]])
+fn cell(sheet: Sheet, column: Column) -> Str { trim(sheet.rows.row[sheet.places[Int(column)]]) }
+
+// Unlike `unicode.trim`, this also drops the zero-width spaces that come with pasted text.
+fn trim(value: Str) -> Str {
+  unicode.trim_where(
+    value,
+    c => c.is_space() or c is '\u{200b}'..='\u{200d}' | '\u{2060}' | '\u{feff}',
+  )
 }
 
 fn invalid(row: csv.Reader, reason: Str) -> InvalidExport {
