@@ -45,6 +45,11 @@ test "columns with no heading are ignored" {
   expect parse(text) == [entry(2, "A", 1, 1, :front, :half)]
 }
 
+test "two columns of notes may have the same heading" {
+  text = "site,rack,asset_tag,position,height,face,depth,Notes,notes\nAMS,R1,A,1,1,front,half,x,y\n"
+  expect parse(text) == [entry(2, "A", 1, 1, :front, :half)]
+}
+
 fn refusal(text: Str) -> Text {
   _ = parse(text) catch problem { return "{problem.line}: {problem.reason}" }
   "accepted"
