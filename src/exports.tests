@@ -50,6 +50,30 @@ test "two columns of notes may have the same heading" {
   expect parse(text) == [entry(2, "A", 1, 1, :front, :half)]
 }
 
+type Heading = needed(Column) | notes | unnamed | other(u8)
+
+test "an added column matters only if it repeats one that's read" (added: List<(Heading, u8)>) {
+  var headings = Column.all.map(column => "{column.name}")
+  var values: List<Text> = ["AMS", "R1", "A", "1", "1", "front", "half"]
+  for (heading, place) in added {
+    at = Int(place) % (headings.size + 1)
+    values.insert(at, "x")
+    headings.insert(at, match heading {
+      :needed(column) => column.name.upper_ascii()
+      :notes => "notes"
+      :unnamed => ""
+      :other(number) => "field {number}"
+    })
+  }
+
+  text = "{headings.join(",")}\n{values.join(",")}\n"
+  if added.any(((heading, _)) => heading is :needed(_)) {
+    expect refusal(text) == "1: two columns have the same name"
+  } else {
+    expect parse(text) == [entry(2, "A", 1, 1, :front, :half)]
+  }
+}
+
 fn refusal(text: Str) -> Text {
   _ = parse(text) catch problem { return "{problem.line}: {problem.reason}" }
   "accepted"
