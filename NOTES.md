@@ -36,6 +36,7 @@
 - Rows for the same site and rack are one rack, even if they're in different files.
 - One bad row fails its whole file. The report gives the first such line, and uses none of that
   file's devices. A file with only a header is fine, and an empty one fails.
+- A header that repeats one of the seven columns fails its file. Other headings may repeat.
 - A row whose cells are all blank is skipped, however many it has, even above the header.
 - A file that's named twice, by any path, is audited once, under the name that sorts first.
   That's decided as the audit starts. A file fails if it can't be looked at then, or keeps changing.

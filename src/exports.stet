@@ -48,8 +48,7 @@ fn read_header(text: Str) -> Sheet {
   var rows = csv.reader(text, ',')
   _ = next_row(edit rows)
   headings = rows.row.map(heading => unicode.name_key(trim(heading)))
-  named = headings.filter(heading => not heading.is_empty())
-  if Set.of(named).size < named.size {
+  if Column.all.any(column => headings.count(heading => heading == column.name) > 1) {
     fail csv.ParseError { line: rows.line, kind: :duplicate_column }
   }
 
