@@ -25,7 +25,9 @@ pub fn run(named: [cli.File]) -> Report {
 
   // Each file is counted as read or listed as failed. That's checked below, on every run.
   claim if succeeds {
-    any sources.find(_) returned files { result.files_read + result.failed.size == files.size }
+    any sources.find(given) returned files {
+      given == named and result.files_read + result.failed.size == files.size
+    }
   }
 
   // Failed files are in order of name, whichever failed first.

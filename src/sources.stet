@@ -22,8 +22,30 @@ pub type Target =
 pub fn find(named: [cli.File]) -> List<Source> {
   claim result.strictly_sorted((a, b) => a.file.text() < b.file.text())
 
+  // A name is left out only for one that looked the same, and no two that are kept did.
+  claim any settled(_) returned targets {
+    targets.size == named.size
+      and every i, file in named { is_covered(Source { file, target: targets[i] }, result) }
+  }
+
+  claim has_no_repeats(result)
+
   targets = settled(() => named.map(file => target_of(file.path())))
   without_repeats(List.filled_by(named.size, i => Source { file: named[i], target: targets[i] }))
+}
+
+spec fn is_covered(source: Source, kept: [Source]) -> Bool {
+  any other in kept { is_same_file(source, other) }
+}
+
+spec fn has_no_repeats(kept: [Source]) -> Bool {
+  every i in 0..kept.size {
+    every j in 0..i { not is_same_file(kept[i], kept[j]) }
+  }
+}
+
+spec fn is_same_file(a: Source, b: Source) -> Bool {
+  a.file.text() == b.file.text() or (a.target == b.target and a.target is not :unknown(_))
 }
 
 // Two names of a file look different if it changes between the looks at them. So a target only
@@ -50,6 +72,8 @@ fn target_of(path: Path) -> Target {
 
 fn without_repeats(sources: [Source]) -> List<Source> {
   claim result.strictly_sorted((a, b) => a.file.text() < b.file.text())
+  claim every source in sources { is_covered(source, result) }
+  claim has_no_repeats(result)
 
   var kept = List<Source>(), names = Set<Text>(), targets = Set<Target>()
   by_name = sources.sorted_by(source => source.file.text())
@@ -57,6 +81,17 @@ fn without_repeats(sources: [Source]) -> List<Source> {
     invariant every earlier in kept {
       names.has(earlier.file.text())
         and every later in by_name[at..] { earlier.file.text() <= later.file.text() }
+    }
+
+    invariant every done in by_name[..at] { is_covered(done, kept) }
+    invariant has_no_repeats(kept)
+    invariant every name in names {
+      any earlier in kept { earlier.file.text() == name }
+    }
+
+    invariant every target: Target {
+      targets.has(target)
+        == (target is not :unknown(_) and any earlier in kept { earlier.target == target })
     }
 
     name = source.file.text()
