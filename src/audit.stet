@@ -18,9 +18,13 @@ const files_at_once = 64
 shared port Intake = mailbox.Mailbox<Export, ()>
 
 pub fn run(named: [cli.File]) -> Report {
-  // The report has what the inventory found.
+  // The report has what was found in the inventory that counted its files.
   claim if succeeds {
-    any Inventory.findings(_) returned found { result.findings == found }
+    any Inventory.findings(stock) returned found {
+      result.findings == found
+        and result.files_read == stock.file_count()
+        and result.device_count == stock.device_count()
+    }
   }
 
   // Each file is counted as read or listed as failed. That's checked below, on every run.
@@ -105,6 +109,14 @@ fn submit(source: Source) -> FailedFile? {
 fn load(source: Source) -> Export {
   claim if succeeds { result.file == source.file.text() }
   claim if fails FailedFile(failure) { failure.file == source.file.text() }
+
+  // The export has all the rows that are parsed from the whole of this file.
+  claim if succeeds {
+    any io.read_text(path, _) returned text {
+      path.display() == source.file.path().display()
+        and result == Export(source.file.text(), exports.parse(text))
+    }
+  }
 
   name = source.file.text()
   if source.target is :unknown(reason) { fail FailedFile { file: name, reason } }

@@ -41,6 +41,7 @@ fn main() -> u8 {
     every audit.run(_) returned outcome { result == exit_code(outcome) or result == 3 }
   }
 
+  claim if succeeds and result == 3 { io.with_stdout failed _ }
   claim if succeeds and result != 3 {
     after audit.run(_) returned outcome { Report.write(outcome, _) returned _ }
   }
