@@ -19,23 +19,19 @@ shared port Intake = mailbox.Mailbox<Export, ()>
 
 pub fn run(named: [cli.File]) -> Report {
   // The report has what was found in the inventory that counted its files.
-  claim if succeeds {
-    any Inventory.findings(stock) returned found {
-      result.findings == found
-        and result.files_read == stock.file_count()
-        and result.device_count == stock.device_count()
-    }
+  claim any Inventory.findings(stock) returned found {
+    result.findings == found
+      and result.files_read == stock.file_count()
+      and result.device_count == stock.device_count()
   }
 
   // Each file is counted as read or listed as failed. That's checked below, on every run.
-  claim if succeeds {
-    any sources.find(given) returned files {
-      given == named and result.files_read + result.failed.size == files.size
-    }
+  claim any sources.find(given) returned files {
+    given == named and result.files_read + result.failed.size == files.size
   }
 
   // Failed files are in order of name, whichever failed first.
-  claim if succeeds { result.failed.strictly_sorted((a, b) => a.file < b.file) }
+  claim result.failed.strictly_sorted((a, b) => a.file < b.file)
 
   files = sources.find(named)
   var stock = Inventory.new()
@@ -83,8 +79,8 @@ proof fn failures_keep_order(files: [Source], outcomes: [FailedFile?]) {
 // Returns a bad file's failure as a value, since failing would cancel the other files' tasks.
 fn submit(source: Source) -> FailedFile? {
   // Either the inventory gets just what was loaded, or it gets nothing and the file is named.
-  claim if succeeds and result is none { mailbox.call returned _ }
-  claim if succeeds and result is some(failure) {
+  claim if result is none { mailbox.call returned _ }
+  claim if result is some(failure) {
     failure.file == source.file.text() and mailbox.call never called and load failed _
   }
 
@@ -100,7 +96,7 @@ fn submit(source: Source) -> FailedFile? {
   }
 
   count = parsed.devices.size
-  mailbox.call(Intake, parsed)
+  mailbox.call(Intake, parsed) catch _ { panic("the intake is open until every file is done") }
   logging.info("parsed", [("file", "{name}"), ("devices", "{count}")])
   none
 }
@@ -121,8 +117,11 @@ fn load(source: Source) -> Export {
   name = source.file.text()
   if source.target is :unknown(reason) { fail FailedFile { file: name, reason } }
 
-  text = cores.without_blocking(() => io.read_text(source.file.path())) catch io.Error(problem) {
-    fail FailedFile { file: name, reason: "{problem.reason}" }
+  text = cores.without_blocking(() => io.read_text(source.file.path())) catch e {
+    match e {
+      io.Error(problem) => fail FailedFile { file: name, reason: "{problem.reason}" }
+      cores.Interrupted(_) => panic("nothing cancels a read, or gives it a deadline")
+    }
   }
 
   parsed = cores.compute(() => Export(name, exports.parse(text))) catch problem {

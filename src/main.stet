@@ -30,19 +30,20 @@ fn exit_code(outcome: Report) -> u8 {
 }
 
 fn main() -> u8 {
+  // A failure of main would exit with 1, which has to mean that every file was audited.
+  claim succeeds
+
   // A valid command line always leads to an audit of its files.
-  claim if succeeds { cli.read<Options> called }
-  claim if succeeds {
-    after cli.read<Options>(_, _, _, _, _) returned options { audit.run(options.files) returned _ }
+  claim cli.read<Options> called
+  claim after cli.read<Options>(_, _, _, _, _) returned options {
+    audit.run(options.files) returned _
   }
 
   // A failure or a finding can't be lost on the way to the exit code. 3 is for a lost report.
-  claim if succeeds {
-    every audit.run(_) returned outcome { result == exit_code(outcome) or result == 3 }
-  }
+  claim every audit.run(_) returned outcome { result == exit_code(outcome) or result == 3 }
 
-  claim if succeeds and result == 3 { io.with_stdout failed _ }
-  claim if succeeds and result != 3 {
+  claim if result == 3 { io.with_stdout failed _ }
+  claim if result != 3 {
     after audit.run(_) returned outcome { Report.write(outcome, _) returned _ }
   }
 
