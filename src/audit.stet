@@ -106,6 +106,9 @@ fn load(source: Source) -> Export {
   claim if succeeds { result.file == source.file.text() }
   claim if fails FailedFile(failure) { failure.file == source.file.text() }
 
+  // A file isn't refused without cause, and one that might be a repeat is always refused.
+  claim fails == (source.target is :unknown(_) or io.read_text failed _ or exports.parse failed _)
+
   // The export has all the rows that are parsed from the whole of this file.
   claim if succeeds {
     any io.read_text(path, _) returned text {
