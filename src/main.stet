@@ -42,7 +42,7 @@ fn main() -> u8 {
   // A failure or a finding can't be lost on the way to the exit code. 3 is for a lost report.
   claim every audit.run(_) returned outcome { result == exit_code(outcome) or result == 3 }
 
-  claim if result == 3 { io.with_stdout failed _ }
+  claim (result == 3) == (io.with_stdout failed _)
   claim if result != 3 {
     after audit.run(_) returned outcome { Report.write(outcome, _) returned _ }
   }
