@@ -9,6 +9,15 @@
   program requires a shared unit in every case.
 - **Are a front entry and a rear entry in different racks one device?** The program says no, and
   reports their tag as a duplicate.
+- **May a cell hold a line break?** The program allows it, as CSV does. But then two stray quotes in
+  a hand-edited file, such as ditto marks, turn the rows between them into one cell, and those rows
+  aren't audited or mentioned. The alternative is to fail any file with a cell of several lines.
+- **Do sites write a placeholder, such as N/A, for a missing tag?** The program takes it for a tag.
+  So it's reported as a duplicate, and it can join an unrelated front and rear as a mismatch. The
+  alternative is a list of words that mean "no tag".
+- **Should a file that never answers be given up on?** The program waits, so a hung mount means no
+  report at all. So do more than 64 named pipes, if their writer starts with one that's waiting for
+  its turn. The alternative is a time limit, after which the file is named as failed.
 
 ## Rules that must always hold
 1. I'm told of every two devices in a rack that need the same unit on the same face, once. A
@@ -26,7 +35,7 @@
 - Sites, racks, tags, headings, faces and depths are compared without regard to case or to spaces
   at either end, even zero-width ones. An accented letter may be typed as one character or two.
   Nothing else is evened out, so R1 and R01 are two racks.
-- Only a blank tag means "no tag". A placeholder such as N/A is a tag like any other.
+- Only a blank tag means "no tag".
 - A front and a rear are joined only within one file. If a rack has several with one tag, those at
   the same position are joined first, and the rest in the order of their lines.
 - A front and a rear with no tag are one device only if their positions agree, so a mismatch can't
@@ -40,7 +49,8 @@
 - A row whose cells are all blank is skipped, however many it has, even above the header.
 - A file that's named twice, by any path, is audited once, under the name that sorts first.
   That's decided as the audit starts. A file fails if it can't be looked at then, or keeps changing.
-- Up to 64 files are read at a time. There's no time limit on a read.
+- Up to 64 files are read at a time. If `ulimit -n` leaves no room for that many, some may fail,
+  and not the same ones each time.
 - The report has duplicates by tag, then overlaps and then mismatches by site, rack and unit, and
   then failed files by name. Names sort as text, so R10 comes before R2. The order of the arguments
   doesn't matter. The log, unlike the report, is in the order that things happened.

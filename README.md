@@ -35,6 +35,8 @@ examples/, the report is:
 | 1 | Every file was audited, and there are findings |
 | 2 | A file couldn't be read or parsed, or the command line is wrong |
 | 3 | The report couldn't be written |
+| 101, 102 | The program has a bug, or ran out of memory |
+| 141 | The report's reader stopped early, as with `\| head` |
 
 ## The exports
 
@@ -71,12 +73,16 @@ NOTES.md has the finer rules.
   order they arrive in.
 
 **Proved, around those:**
-- A file's task that ends normally has either sent just what it loaded, or sent nothing and returned
-  a failure with the file's name. Failed files are listed in order of name.
+- A name on the command line is left out only if it repeats another, or looked like the same file as
+  one that's kept. No two names that are kept looked like the same file.
+- A file's task that ends normally has either sent the devices of all the rows parsed from the file's
+  whole text, or sent nothing and returned a failure with the file's name. It does that only if the
+  file couldn't be identified, read or parsed. Failed files are listed in order of name.
 - Unless writing fails, each finding goes to the code that words it, with every row of its devices,
   and so does each failed file. That code can't use the clock, or anything else outside the report.
-- A valid command line leads to an audit. The exit code is then 0 only if the report has no findings
-  and no failed files. Unless it's 3, it's 2 exactly when the report has a failed file.
+- A valid command line leads to an audit. If the program then runs to its end, it exits with 3 if
+  writing failed. Otherwise it exits with 2 if the report has a failed file, and else with 0 exactly
+  when it has no findings.
 
 **Checked on every run,** which stops with a panic if one is false:
 - A file's rows are on rising lines, and no file reaches the checks twice. The proofs about overlaps,
@@ -86,10 +92,12 @@ NOTES.md has the finer rules.
 **Only tested:**
 - Reading the CSV into rows, with the right line for each, and comparing names.
 - Which front gets which rear, when a rack has several of them with one tag.
-- That each file on the command line is read, and only once if it has two names.
-- That what a file's task sends is what reaches the checks, and that a failed or stalled file stops
-  no other. A simulation makes reads fail.
-- The wording of each line, and so that it shows the right site, rack and line. Whole reports are
-  compared with two plain models: one on small generated exports, and one on 200 untidy files.
+- That two names look like the same file just when they are. One test changes a file before each of
+  the program's file operations in turn.
+- That each file that's kept gets a task, that what the task sends is what reaches the checks, and
+  that a failed file or one stalled read stops no other. A simulation makes reads fail.
+- The wording of each line, and so that it shows the right site, rack and line, and that it's then
+  printed. Whole reports are compared with two plain models: one on small generated exports, and one
+  on 200 untidy files.
 - That the printed report as a whole is the same in any finishing order, since no proof follows the
   files from task to task. One test makes the built program finish four files in every order.
