@@ -203,3 +203,27 @@ test "a zero-width space after a tag doesn't hide a duplicate" with scenarios {
     expect run_command("ams.csv fra.csv").stdout.starts_with(duplicate_a)
   })
 }
+
+test "two ditto marks don't hide the rows between them" with scenarios {
+  with_exports(() => {
+    write_file(
+      "ams.csv",
+      """
+        site,rack,asset_tag,position,height,face,depth,notes
+        AMS,R1,A-1,1,1,front,full,spare
+        AMS,R1,A-2,2,1,front,full,"
+        AMS,R1,A-1,3,1,front,full,old
+        AMS,R1,A-4,4,1,front,full,"
+
+        """,
+    )
+    write_file("fra.csv", export(["FRA,R7,A-1,5,1,front,full"]))
+    ran = run_command("ams.csv fra.csv")
+    expect ran.stdout == """
+      Not audited: ams.csv: line 3: the row runs on to line 5, so a stray quote may be hiding rows
+      Audited 1 device in 1 file: 0 duplicate tags, 0 overlaps, 0 face mismatches. 1 file failed.
+
+      """
+    expect ran.exit_code == 2
+  })
+}
