@@ -102,6 +102,46 @@ test refusal {
   "site,Site\n" => "1: two columns have the same name"
 }
 
+// Checks that an export with a device on every line below its header is read in full or refused.
+fn expect_no_hidden_row(text: Str) {
+  found = parse(text) catch _ { return }
+  expect found.map(row => Int(row.line)) == List.filled_by(text.lines().size - 1, i => i + 2)
+}
+
+test "no two stray quotes hide a row, wherever they fall below the header" {
+  (before, after) = each(("", ""), ("notes,", ""), ("", ",notes"))
+  ending = each("\n", "\r\n")
+  lines = export(["S,R,A,1,1,rear,half", "S,R,,2,1,rear,half", "S,R,C,3,1,rear,half"])
+    .lines()
+    .map(line => "{before}{line}{after}{ending}")
+  rows = lines[1..].join("")
+  for second in 0..=rows.size {
+    for first in 0..=second {
+      expect_no_hidden_row("{lines[0]}{rows[..first]}\"{rows[first..second]}\"{rows[second..]}")
+    }
+  }
+}
+
+// What's typed in a cell that may hold anything.
+table Typed  | text: Str {
+  nothing    | ""
+  word       | "x"
+  ditto      | "\""
+  opened     | "\"x"
+  closed     | "x\""
+  quoted     | "\"x\""
+  two_quotes | "\"\""
+}
+
+test "no number of stray quotes hides a row" (rows: List<(Typed, Typed, Typed)>) {
+  var text = "notes,site,rack,asset_tag,position,height,face,depth,notes\n"
+  for (first, tag, last) in rows {
+    text += "{first.text},AMS,R1,{tag.text},1,1,front,half,{last.text}\n"
+  }
+
+  expect_no_hidden_row(text)
+}
+
 test "a damaged export doesn't hang or crash the parser" (position: u16, new_byte: u8?) {
   var input = copy from_spreadsheet.bytes
   index = Int(position) % input.size
