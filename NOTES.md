@@ -9,9 +9,6 @@
   program requires a shared unit in every case.
 - **Are a front entry and a rear entry in different racks one device?** The program says no, and
   reports their tag as a duplicate.
-- **May a cell hold a line break?** The program allows it, as CSV does. But then two stray quotes in
-  a hand-edited file, such as ditto marks, turn the rows between them into one cell, and those rows
-  aren't audited or mentioned. The alternative is to fail any file with a cell of several lines.
 - **Do sites write a placeholder, such as N/A, for a missing tag?** The program takes it for a tag.
   So it's reported as a duplicate, and it can join an unrelated front and rear as a mismatch. The
   alternative is a list of words that mean "no tag".
@@ -30,6 +27,8 @@
 5. Each finding sends me to the right site, rack and line.
 6. The report is the same, line for line, whatever order the files finish in.
 7. A file that fails is named, the others are still audited, and the run never looks clean.
+8. If every line of an export has as many commas as its header, then wherever stray quotes fall
+   below the header, either each of its rows is audited or the file is named as failed.
 
 ## Other rules
 - Sites, racks, tags, headings, faces and depths are compared without regard to case or to spaces
@@ -45,6 +44,8 @@
 - Rows for the same site and rack are one rack, even if they're in different files.
 - One bad row fails its whole file. The report gives the first such line, and uses none of that
   file's devices. A file with only a header is fine, and an empty one fails.
+- A row's cells are counted first. Next comes the limit on commas in a row of several lines, and
+  then its headings or values. A line ends at LF or CR LF, so a lone CR in quotes doesn't end one.
 - A header that repeats one of the seven columns fails its file. Other headings may repeat.
 - A row whose cells are all blank is skipped, however many it has, even above the header.
 - A file that's named twice, by any path, is audited once, under the name that sorts first.

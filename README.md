@@ -52,6 +52,18 @@ An export is UTF-8 CSV with a header. It needs these columns, in any order, and 
 | `depth` | `full` or `half` |
 
 A full-depth device may have one row, or a row for each face with the same site, rack and tag.
+
+A quoted cell may run over several lines. But two stray quotes, such as ditto marks, look just the
+same, and would hide the rows between them. So a row of several lines, even the header, fails its
+file if its cells hold as many commas in all as it takes to separate the header's columns, or more:
+six for seven columns, seven for eight. The report gives the row's first and last lines:
+
+    Not audited: ams.csv: line 3: the row runs on to line 5, so a stray quote may be hiding rows
+
+A true comment of several lines with that many commas is refused too. A row on one line may hold any
+number. Stray quotes can still go unnoticed if the lines that they join are short of commas, or if
+one in the header is closed in an earlier column, which makes the header wider.
+
 NOTES.md has the finer rules.
 
 ## What's checked
@@ -91,6 +103,8 @@ NOTES.md has the finer rules.
 
 **Only tested:**
 - Reading the CSV into rows, with the right line for each, and comparing names.
+- That stray quotes below the header hide no row, if every line has as many commas as the header.
+  One test puts two quotes at every pair of places in small exports, and another draws more of them.
 - Which front gets which rear, when a rack has several of them with one tag.
 - That two names look like the same file just when they are. One test changes a file before each of
   the program's file operations in turn.

@@ -46,7 +46,7 @@ fn read_entries(text: Str) -> List<Entry> {
 // This doesn't use `csv.named_reader`, which refuses a blank row unless it's as wide as the header.
 fn read_header(text: Str) -> Sheet {
   var rows = csv.reader(text, ',')
-  _ = next_row(edit rows)
+  if next_row(edit rows) { check_not_run_together(rows) }
   headings = rows.row.map(heading => unicode.name_key(trim(heading)))
   if Column.all.any(column => headings.count(heading => heading == column.name) > 1) {
     fail csv.ParseError { line: rows.line, kind: :duplicate_column }
@@ -75,6 +75,8 @@ fn read_entry(sheet: Sheet) -> Entry {
     fail csv.ParseError { line: row.line, kind: :wrong_cell_count }
   }
 
+  check_not_run_together(row)
+
   Entry {
     line: row.line,
     site: read_name(sheet, :site) else fail invalid(row, "site is blank"),
@@ -86,6 +88,16 @@ fn read_entry(sheet: Sheet) -> Entry {
       else fail invalid(row, "face must be front or rear"),
     depth: Depth.from_name(cell(sheet, :depth).lower_ascii())
       else fail invalid(row, "depth must be full or half"),
+  }
+}
+
+// Stray quotes can make one valid row out of several, whose separators then end up in its cells.
+// The row must be the header, or as wide as it.
+fn check_not_run_together(rows: csv.Reader) {
+  line_breaks = rows.row.sum(value => value.count("\n"))
+  if line_breaks > 0 and rows.row.sum(value => value.count(",")) >= rows.row.size - 1 {
+    last_line = rows.line + line_breaks
+    fail invalid(rows, "the row runs on to line {last_line}, so a stray quote may be hiding rows")
   }
 }
 

@@ -102,10 +102,69 @@ test refusal {
   "site,Site\n" => "1: two columns have the same name"
 }
 
-// Checks that an export with a device on every line below its header is read in full or refused.
-fn expect_no_hidden_row(text: Str) {
+fn runs_on(first: Int, last: Int) -> Text {
+  "{first}: the row runs on to line {last}, so a stray quote may be hiding rows"
+}
+
+const with_notes = "site,rack,asset_tag,position,height,face,depth,notes\n"
+
+test "rows that run together are refused, whichever column the quotes are in" {
+  expect refusal(
+    export(["FRA,R1,F-1,1,1,front,full", `FRA,R1,",1,1,rear,full`, `FRA,R1,",9,1,rear,full`])
+      .replace("\n", each("\n", "\r\n"))
+  ) == runs_on(3, 4)
+
+  // No one cell has all the commas.
+  expect refusal(export([
+    "LHR,R1,L-1,1,1,front,full",
+    `",",",1,1,rear,full`,
+    `",",",5,1,front,full`,
+  ])) == runs_on(3, 4)
+}
+
+test "a header that runs on is refused before its headings are checked" {
+  row = "AMS,R1,A-1,1,1,front,full,\"\n"
+  expect refusal("site,rack,asset_tag,position,height,face,depth,\"\n{row}") == runs_on(1, 2)
+  expect refusal("\nsite,site,asset_tag,position,height,face,depth,\"\n{row}") == runs_on(2, 3)
+  expect refusal("\"site\nrack\"\n") == runs_on(1, 2)
+
+  // A blank row isn't a header, even if it's the only row.
+  expect refusal("\"\n\"") == "1: the header has no site column"
+}
+
+test "a row that runs on is refused after its cells are counted, and before they're read" {
+  expect refusal(export([
+    `AMS,R1,A-1,1,1,front,"`,
+    "AMS,R1,A-2,2,1,front,full",
+    `AMS,R1,",3,1,front,full`,
+  ])) == "2: a row has a different number of cells than the header"
+
+  expect refusal(export([`LHR,R1,L-1,1,",front,full`, `LHR,R1,L-2,2,",front,full`]))
+    == runs_on(2, 3)
+
+  dittos = "FRA,R1,F-2,2,1,front,full,\"\nFRA,R1,F-3,3,1,front,full,\"\n"
+  expect refusal("{with_notes}FRA,R1,F-1,0,1,front,full,\n{dittos}")
+    == "2: position must be a whole number from 1 up"
+}
+
+test "a comment is refused only if it has several lines, and the row has the commas for two" {
+  notes = each(1..=3)
+  (in_tag, in_comment, line_breaks) = (each(0..=2), each(0..=10), each(0..=2))
+  header = "site,rack,asset_tag,position,height,face,depth{",notes".repeat(notes)}\n"
+  tag = "A{",".repeat(in_tag)}"
+  comment = "{"x,".repeat(in_comment)}{"\n".repeat(line_breaks)}"
+  text = "{header}AMS,R1,\"{tag}\",1,1,front,half{",".repeat(notes)}\"{comment}\"\n"
+  if line_breaks > 0 and in_tag + in_comment >= header.count(",") {
+    expect refusal(text) == runs_on(2, 2 + line_breaks)
+  } else {
+    expect parse(text) == [entry(2, tag, 1, 1, :front, :half)]
+  }
+}
+
+// Checks that an export with a device on each line from the second is read in full or refused.
+fn expect_no_hidden_row(text: Str, device_count: Size) {
   found = parse(text) catch _ { return }
-  expect found.map(row => Int(row.line)) == List.filled_by(text.lines().size - 1, i => i + 2)
+  expect found.map(row => Int(row.line)) == List.filled_by(device_count, i => i + 2)
 }
 
 test "no two stray quotes hide a row, wherever they fall below the header" {
@@ -117,7 +176,7 @@ test "no two stray quotes hide a row, wherever they fall below the header" {
   rows = lines[1..].join("")
   for second in 0..=rows.size {
     for first in 0..=second {
-      expect_no_hidden_row("{lines[0]}{rows[..first]}\"{rows[first..second]}\"{rows[second..]}")
+      expect_no_hidden_row("{lines[0]}{rows[..first]}\"{rows[first..second]}\"{rows[second..]}", 3)
     }
   }
 }
@@ -139,7 +198,7 @@ test "no number of stray quotes hides a row" (rows: List<(Typed, Typed, Typed)>)
     text += "{first.text},AMS,R1,{tag.text},1,1,front,half,{last.text}\n"
   }
 
-  expect_no_hidden_row(text)
+  expect_no_hidden_row(text, rows.size)
 }
 
 test "a damaged export doesn't hang or crash the parser" (position: u16, new_byte: u8?) {

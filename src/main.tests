@@ -227,3 +227,24 @@ test "two ditto marks don't hide the rows between them" with scenarios {
     expect ran.exit_code == 2
   })
 }
+
+test "a comment of two lines is audited, unless its row has a comma too many" with scenarios {
+  with_exports(() => {
+    header = "site,rack,asset_tag,position,height,face,depth,notes\n"
+    comment = "\"a,b,c,d\ne,f,g,h\"\n"
+    one_line = "AMS,R1,A-1,2,1,front,full,\"a,b,c,d,e,f,g,h,i,j\"\n"
+    write_file("six.csv", "{header}AMS,R1,A-1,1,1,front,full,{comment}{one_line}")
+    write_file("seven.csv", "{header}FRA,R1,\"F,1\",1,1,front,full,{comment}")
+    ran = run_command("six.csv seven.csv")
+    expect ran.stdout == """
+      Duplicate tag A-1
+        site AMS, rack R1, line 2 of six.csv: A-1, U1 front, full depth
+        site AMS, rack R1, line 4 of six.csv: A-1, U2 front, full depth
+
+      Not audited: seven.csv: line 2: the row runs on to line 3, so a stray quote may be hiding rows
+      Audited 2 devices in 1 file: 1 duplicate tag, 0 overlaps, 0 face mismatches. 1 file failed.
+
+      """
+    expect ran.exit_code == 2
+  })
+}

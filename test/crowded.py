@@ -11,6 +11,8 @@ from collections import defaultdict, namedtuple
 
 COLUMNS = ["site", "rack", "asset_tag", "position", "height", "face", "depth", "notes"]
 Row = namedtuple("Row", ["file", "line", *COLUMNS])
+CUT_SHORT = "cut,short\n"
+DITTO_MARKS = 'a,b,c,",e,f,g,h\n' * 2
 rng = random.Random(5)
 
 
@@ -106,10 +108,13 @@ def finding(heading, *devices):
 
 files, rows, failures = [f"{n}.csv" for n in range(200)], [], []
 for n, file in enumerate(files):
-    is_bad = n % 3 == 1
-    placed, end = write_export(file, random_rows(n == 0), "cut,short\n" if is_bad else "")
-    if is_bad:
+    ending = {1: CUT_SHORT, 4: DITTO_MARKS}.get(n % 6, "")
+    placed, end = write_export(file, random_rows(n == 0), ending)
+    if ending == CUT_SHORT:
         reason = "a row has a different number of cells than the header"
+        failures.append((file, f"line {end}: {reason}"))
+    elif ending == DITTO_MARKS:
+        reason = f"the row runs on to line {end + 1}, so a stray quote may be hiding rows"
         failures.append((file, f"line {end}: {reason}"))
     else:
         rows += placed
