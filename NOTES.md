@@ -1,26 +1,13 @@
 # Notes
 
 ## Open questions
-- **What do the real exports look like?** SPEC.md gives no format. The program reads UTF-8 CSV with
-  the columns `site`, `rack`, `asset_tag`, `position`, `height`, `face` and `depth`. Positions and
-  heights are whole units, so a half-unit position or a zero-unit power strip fails its file.
-- **Does a full-depth device conflict with devices that it shares no unit with?** Read literally,
-  "or if either is full depth" says so, but then one server would conflict with its whole rack. The
-  program requires a shared unit in every case.
-- **Are a front entry and a rear entry in different racks one device?** The program says no, and
-  reports their tag as a duplicate.
-- **Do sites write a placeholder, such as N/A, for a missing tag?** The program takes it for a tag.
-  So it's reported as a duplicate, and it can join an unrelated front and rear as a mismatch. The
-  alternative is a list of words that mean "no tag".
-- **Should a file that never answers be given up on?** The program waits, so a hung mount means no
-  report at all. So do more than 64 named pipes, if their writer starts with one that's waiting for
-  its turn. The alternative is a time limit, after which the file is named as failed.
+None.
 
 ## Rules that must always hold
 1. I'm told of every two devices in a rack that need the same unit on the same face, once. A
    full-depth device needs both faces.
-2. I'm never told of a conflict between devices that only touch, that are half depth and back to
-   back, or that are in different racks.
+2. I'm never told of a conflict between devices that are half depth and back to back, that are in
+   different racks, or that share no unit, even if they touch or one is full depth.
 3. Each tag that's on more than one device is reported once, with every place where it occurs. The
    front and the rear of one device aren't a duplicate, or an overlap.
 4. I'm told of every full-depth device whose front and rear entries give different positions, once.
@@ -29,12 +16,17 @@
 7. A file that fails is named, the others are still audited, and the run never looks clean.
 8. If every line of an export has as many commas as its header, then wherever stray quotes fall
    below the header, either each of its rows is audited or the file is named as failed.
+9. Writing a placeholder for a blank tag never changes the report.
 
 ## Other rules
+- The export format is the one in README.md. Positions and heights are whole units, so a half-unit
+  position or a zero-unit power strip fails its file.
 - Sites, racks, tags, headings, faces and depths are compared without regard to case or to spaces
   at either end, even zero-width ones. An accented letter may be typed as one character or two.
   Nothing else is evened out, so R1 and R01 are two racks.
-- Only a blank tag means "no tag".
+- A blank tag means "no tag", and so do the placeholders `N/A`, `NA`, `none`, `null`, `unknown`,
+  `TBD`, `-` and `?`. They're compared as tags are, and have to be the whole cell.
+- A front and a rear in different racks are two devices, so their tag is a duplicate.
 - A front and a rear are joined only within one file. If a rack has several with one tag, those at
   the same position are joined first, and the rest in the order of their lines.
 - A front and a rear with no tag are one device only if their positions agree, so a mismatch can't
@@ -47,11 +39,14 @@
 - A row's cells are counted first. Next comes the limit on commas in a row of several lines, and
   then its headings or values. A line ends at LF or CR LF, so a lone CR in quotes doesn't end one.
 - A header that repeats one of the seven columns fails its file. Other headings may repeat.
-- A row whose cells are all blank is skipped, however many it has, even above the header.
+- A row whose cells are all blank is skipped, however many it has, even above the header. Below
+  the header, so is one that's blank but for a placeholder in the tag's column.
 - A file that's named twice, by any path, is audited once, under the name that sorts first.
   That's decided as the audit starts. A file fails if it can't be looked at then, or keeps changing.
 - Up to 64 files are read at a time. If `ulimit -n` leaves no room for that many, some may fail,
   and not the same ones each time.
+- Reads have no time limit, since the report mustn't depend on timing. So a hung mount means no
+  report. So do more than 64 named pipes, if their writer starts with one that's waiting its turn.
 - The report has duplicates by tag, then overlaps and then mismatches by site, rack and unit, and
   then failed files by name. Names sort as text, so R10 comes before R2. The order of the arguments
   doesn't matter. The log, unlike the report, is in the order that things happened.
