@@ -45,11 +45,15 @@ An export is UTF-8 CSV with a header. It needs these columns, in any order, and 
 | Column | Holds |
 |-|-|
 | `site`, `rack` | Their names |
-| `asset_tag` | The tag, or nothing if the device has none |
+| `asset_tag` | The tag. If the device has none, nothing or a placeholder |
 | `position` | The device's lowest unit, from 1 |
 | `height` | How many units it takes, from 1 |
 | `face` | `front` or `rear` |
 | `depth` | `full` or `half` |
+
+The placeholders are `N/A`, `NA`, `none`, `null`, `unknown`, `TBD`, `-` and `?`, in any case and with
+any spaces at either end. Each is the same as a blank tag, and is shown as "no tag". Only a whole
+cell counts, so `NA-1` and `--` are tags. Sites and racks may have these names.
 
 A full-depth device may have one row, or a row for each face with the same site, rack and tag.
 
@@ -105,6 +109,7 @@ NOTES.md has the finer rules.
 - Reading the CSV into rows, with the right line for each, and comparing names.
 - That stray quotes below the header hide no row, if every line has as many commas as the header.
   One test puts two quotes at every pair of places in small exports, and another draws more of them.
+- That a placeholder is read just as a blank tag is.
 - Which front gets which rear, when a rack has several of them with one tag.
 - That two names look like the same file just when they are. One test changes a file before each of
   the program's file operations in turn.

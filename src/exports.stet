@@ -39,14 +39,15 @@ type Sheet { rows: csv.Reader, width: Size, places: List<Size> }
 
 fn read_entries(text: Str) -> List<Entry> {
   var sheet = read_header(text), found = List<Entry>()
-  while next_row(edit sheet.rows) { found.push(read_entry(sheet)) }
+  tag_place = sheet.places[Int(Column.asset_tag)]
+  while next_row(edit sheet.rows, tag_place) { found.push(read_entry(sheet)) }
   found
 }
 
 // This doesn't use `csv.named_reader`, which refuses a blank row unless it's as wide as the header.
 fn read_header(text: Str) -> Sheet {
   var rows = csv.reader(text, ',')
-  if next_row(edit rows) { check_not_run_together(rows) }
+  if next_row(edit rows, tag_place: none) { check_not_run_together(rows) }
   headings = rows.row.map(heading => unicode.name_key(trim(heading)))
   if Column.all.any(column => headings.count(heading => heading == column.name) > 1) {
     fail csv.ParseError { line: rows.line, kind: :duplicate_column }
@@ -60,10 +61,15 @@ fn read_header(text: Str) -> Sheet {
   Sheet { rows, width: headings.size, places }
 }
 
-// Skips blank rows, which a spreadsheet saves as lines of commas.
-fn next_row(edit rows: csv.Reader) -> Bool {
+// Skips blank rows, which a spreadsheet saves as lines of commas. A placeholder for the tag leaves
+// a row blank, but no cell is the tag until the header has been read.
+fn next_row(edit rows: csv.Reader, tag_place: Size?) -> Bool {
   while rows.next() {
-    if not rows.row.all(value => trim(value).is_empty()) { return true }
+    for place, value in rows.row {
+      written = trim(value)
+      is_blank = if place == tag_place { read_tag(written) is none } else { written.is_empty() }
+      if not is_blank { return true }
+    }
   }
 
   false
@@ -81,7 +87,7 @@ fn read_entry(sheet: Sheet) -> Entry {
     line: row.line,
     site: read_name(sheet, :site) else fail invalid(row, "site is blank"),
     rack: read_name(sheet, :rack) else fail invalid(row, "rack is blank"),
-    tag: read_name(sheet, :asset_tag),
+    tag: read_tag(cell(sheet, :asset_tag)),
     span: Span.from_position(read_count(sheet, :position), read_count(sheet, :height))
       else fail invalid(row, "position and height are too large"),
     face: Face.from_name(cell(sheet, :face).lower_ascii())
@@ -104,6 +110,14 @@ fn check_not_run_together(rows: csv.Reader) {
 fn read_name(sheet: Sheet, column: Column) -> Name? {
   written = cell(sheet, column)
   if written.is_empty() { none } else { Name(written) }
+}
+
+// What sites write for a missing tag. These are in lower case, as a Name's key is.
+const placeholders: List<Text> = ["n/a", "na", "none", "null", "unknown", "tbd", "-", "?"]
+
+fn read_tag(written: Str) -> Name? {
+  tag = Name(written)
+  if written.is_empty() or placeholders.has(tag.key) { none } else { tag }
 }
 
 fn read_count(sheet: Sheet, column: Column) -> Int {

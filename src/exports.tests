@@ -1,5 +1,5 @@
 import tasks
-import ./samples { entry, export }
+import ./samples { Placeholder, entry, export }
 
 test "each row is an entry" {
   expect parse(export(["AMS,R1,A,10,2,front,full", "AMS,R1,,3,1,rear,half"]))
@@ -100,6 +100,48 @@ test refusal {
   "site,rack,asset_tag,position,height,face\n" => "1: the header has no depth column"
   " \n,,\n"     => "2: the header has no site column"
   "site,Site\n" => "1: two columns have the same name"
+}
+
+test "a placeholder is no tag, in any case and with any spaces at its ends" {
+  word = each(Placeholder.all).text
+  space = each("", " ", "\u{a0}", "\u{200b}")
+  tag = "{space}{each(word.upper_ascii(), word.lower_ascii())}{space}"
+  expect parse(export(["AMS,R1,{tag},1,1,front,half"])) == [entry(2, "", 1, 1, :front, :half)]
+}
+
+test "a tag that only contains a placeholder is still a tag" {
+  word = each(Placeholder.all).text
+  tag = each("{word}-1", "1 {word}", "{word}{word}")
+  expect parse(export(["AMS,R1,{tag},1,1,front,half"])) == [entry(2, tag, 1, 1, :front, :half)]
+}
+
+test "a site or a rack may have a placeholder's name" {
+  word = each(Placeholder.all).text
+  expect parse(export(["{word},{word},A,1,1,front,half"]))
+    == [Entry { ..entry(2, "A", 1, 1, :front, :half), site: Name(word), rack: Name(word) }]
+  expect row_refusal("{word},,,,,,") == "3: rack is blank"
+}
+
+test "a row that's blank but for a placeholder tag is skipped" {
+  expect parse(export([each(",,N/A,,,,", ",,N/A", " , , tbd ,,,,,,,")])).is_empty()
+  expect row_refusal(",,A,,,,") == "3: site is blank"
+}
+
+test "a placeholder is read as a blank tag is, even in a row that's blank, short or wrong" {
+  word = each(Placeholder.all).text
+  place = each(0..=6)
+  var headings: List<Text> = ["site", "rack", "position", "height", "face", "depth"]
+  headings.insert(place, "asset_tag")
+  others = each("AMS,R1,1,1,front,half", "AMS,R1,0,1,front,half", ",,,,,", ",R1,,,,", ",,,,,half")
+  var cells = "{others},".split(',').map(value => "{value}")
+  cells.insert(place, "")
+  cells.truncate(each(place + 1..=8))
+  with_blank = "{headings.join(",")}\n{cells.join(",")}\n"
+  cells[place] = word
+  with_word = "{headings.join(",")}\n{cells.join(",")}\n"
+
+  expect refusal(with_word) == refusal(with_blank)
+  if refusal(with_blank) == "accepted" { expect parse(with_word) == parse(with_blank) }
 }
 
 fn runs_on(first: Int, last: Int) -> Text {

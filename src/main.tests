@@ -248,3 +248,26 @@ test "a comment of two lines is audited, unless its row has a comma too many" wi
     expect ran.exit_code == 2
   })
 }
+
+test "placeholders make no duplicate or mismatch, and are shown as no tag" with scenarios {
+  with_exports(() => {
+    write_file("ams.csv", export([
+      "AMS,R1,N/A,1,1,front,full",
+      "AMS,R1,N/A,20,2,rear,full",
+      "AMS,R1,TBD,10,2,front,full",
+      "AMS,R1,,10,2,rear,full",
+      "AMS,R1,A-1,11,1,rear,half",
+    ]))
+    ran = run_command("ams.csv")
+    expect ran.stdout == """
+      Overlapping devices
+        site AMS, rack R1, line 4 of ams.csv: no tag, U10-U11 front, full depth
+        site AMS, rack R1, line 5 of ams.csv: no tag, U10-U11 rear, full depth
+        site AMS, rack R1, line 6 of ams.csv: A-1, U11 rear, half depth
+
+      Audited 4 devices in 1 file: 0 duplicate tags, 1 overlap, 0 face mismatches.
+
+      """
+    expect ran.exit_code == 1
+  })
+}

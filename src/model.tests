@@ -1,6 +1,6 @@
 // A slow, plain version of the whole audit, which calls nothing of the program's. There are few
 // values of each kind, so that generated rows often meet.
-import ./samples { export }
+import ./samples { Placeholder, export }
 
 pub type File = a | b | c
 type Site = ams | fra
@@ -16,6 +16,7 @@ pub data Row {
   site: Site,
   rack: Rack,
   tag: Tag?,
+  placeholder: Placeholder?,  // what's written if there's no tag
   position: Position,
   height: Height,
   face: Face,
@@ -42,7 +43,8 @@ pub fn rows_of(steps: [Step]) -> List<Row> {
 
 pub fn file_text(rows: [Row], file: File) -> Text {
   lines = rows.filter(row => row.file == file).map(row => {
-    "{row.site},{row.rack},{row.tag?.name else ""},{row.position},{row.height},{row.face},{row.depth}"
+    tag = row.tag?.name else row.placeholder?.text else ""
+    "{row.site},{row.rack},{tag},{row.position},{row.height},{row.face},{row.depth}"
   })
 
   export(lines.map(line => line[..]))

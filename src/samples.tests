@@ -14,6 +14,18 @@ pub fn entry(line: Size, tag: Str, bottom: Int, top: Int, face: Face, depth: Dep
   }
 }
 
+// The words that mean "no tag", as README.md lists them.
+pub table Placeholder | text: Str {
+  n_slash_a           | "N/A"
+  na                  | "NA"
+  none_word           | "none"
+  null                | "null"
+  unknown             | "unknown"
+  tbd                 | "TBD"
+  dash                | "-"
+  question_mark       | "?"
+}
+
 // The text of an export that has these rows, the first of which is on line 2.
 pub fn export(rows: [Str]) -> Text {
   "site,rack,asset_tag,position,height,face,depth\n" + rows.map(row => "{row}\n").join("")

@@ -11,6 +11,7 @@ from collections import defaultdict, namedtuple
 
 COLUMNS = ["site", "rack", "asset_tag", "position", "height", "face", "depth", "notes"]
 Row = namedtuple("Row", ["file", "line", *COLUMNS])
+PLACEHOLDERS = ["N/A", "NA", "none", "null", "unknown", "TBD", "-", "?"]
 CUT_SHORT = "cut,short\n"
 DITTO_MARKS = 'a,b,c,",e,f,g,h\n' * 2
 rng = random.Random(5)
@@ -23,7 +24,7 @@ def random_rows(is_long):
         row = {
             "site": "Zürich" if is_crowded else f"Site{rng.randrange(12)}",
             "rack": f"R{rng.randrange(3 if is_crowded else 30)}",
-            "asset_tag": rng.choice(["", "N/A", *(f"T{rng.randrange(n)}" for n in [3000, 10**6])]),
+            "asset_tag": rng.choice(["", "NA-1", *(f"T{rng.randrange(n)}" for n in [3000, 10**6])]),
             "position": rng.randint(1, 120),
             "height": rng.choice([1, 1, 2, 4, 45]),
             "face": rng.choice(["front", "rear"]),
@@ -52,7 +53,8 @@ def write_export(file, rows, ending):
             if rng.random() < 0.05:
                 out.writerow([" "] * rng.randrange(10))
                 line += 1
-            out.writerow(f"{row[column]}{' ' * rng.randrange(2)}" for column in columns)
+            cells = {**row, "asset_tag": row["asset_tag"] or rng.choice(["", *PLACEHOLDERS])}
+            out.writerow(f"{cells[column]}{' ' * rng.randrange(2)}" for column in columns)
             placed.append(Row(file, line, **row))
             line += 1 + row["notes"].count("\n")
         export.write(ending)
