@@ -38,6 +38,11 @@ examples/, the report is:
 | 101, 102 | The program has a bug, or ran out of memory |
 | 141 | The report's reader stopped early, as with `\| head` |
 
+Reads have no time limit, so a file that never answers holds up the whole report. In the log, it's
+the one with a line such as `info: reading file="ams.csv"`, and no `parsed` or `failed` line after
+it. Every name is looked up before any file is read, and that isn't logged. So if there's no
+`reading` line at all, a lookup has hung, as on a dead mount, and `ls -lL` on each name shows which.
+
 ## The exports
 
 An export is UTF-8 CSV with a header. It needs these columns, in any order, and may have others.

@@ -46,3 +46,18 @@ assert len(reports) == 1, reports
 assert reports.pop().endswith(
     "Audited 5 devices in 3 files: 2 duplicate tags, 2 overlaps, 1 face mismatch. 1 file failed.\n"
 )
+
+# As README.md says, the log shows which file is holding up the report.
+with open("ready", "w") as export:
+    export.write(HEADER)
+command = [os.environ["PROGRAM"], "a", "ready"]
+audit = subprocess.Popen(command, stdout=subprocess.PIPE, stderr=subprocess.PIPE, text=True)
+try:
+    assert set(itertools.islice(audit.stderr, 3)) == {
+        'info: reading file="a"\n',
+        'info: reading file="ready"\n',
+        'info: parsed file="ready" devices=0\n',
+    }
+finally:
+    audit.kill()
+assert audit.stdout.read() == "" and audit.stderr.read() == ""
