@@ -56,9 +56,9 @@ An export is UTF-8 CSV with a header. It needs these columns, in any order, and 
 | `face` | `front` or `rear` |
 | `depth` | `full` or `half` |
 
-The placeholders are `N/A`, `NA`, `none`, `null`, `unknown`, `TBD`, `-` and `?`, in any case and with
-any spaces at either end. Each is the same as a blank tag, and is shown as "no tag". Only a whole
-cell counts, so `NA-1` and `--` are tags. Sites and racks may have these names.
+The placeholders are `N/A`, `NA`, `none`, `null`, `unknown`, `TBD`, `-` and `?`, in any case and
+with any spaces at either end. Each is the same as a blank tag, and is shown as "no tag". Only a
+whole cell counts, so `NA-1` and `--` are tags. Sites and racks may have these names.
 
 A full-depth device may have one row, or a row for each face with the same site, rack and tag.
 
