@@ -15,12 +15,21 @@ None.
 6. The report is the same, line for line, whatever order the files finish in.
 7. A file that fails is named, the others are still audited, and the run never looks clean.
 8. If every line of an export has as many commas as its header, then wherever stray quotes fall
-   below the header, either each of its rows is audited or the file is named as failed.
+   below the header, each of its rows is audited or listed as skipped, or the file is named as
+   failed.
 9. Writing a placeholder for a blank tag never changes the report.
+10. With `--skip-bad-rows`, each row that isn't blank is audited, or listed as skipped, or in a file
+    that's named as failed, and only one of those. A run that skips a row never looks clean.
+11. With `--skip-bad-rows`, the findings are just those that I'd get without it if I emptied the
+    skipped rows' lines.
+12. Zero-unit gear never adds or removes an overlap or a mismatch.
 
 ## Other rules
 - The export format is the one in README.md. Positions and heights are whole units, so a half-unit
-  position or a zero-unit power strip fails its file.
+  position makes a bad row. Zero-unit gear's 0 is read as any whole number is, so `00` will do, and
+  `0.0` and `0U` won't.
+- Each zero-unit row is a device of its own, so a power strip that's listed once for each face has a
+  duplicate tag. In its rack it sorts below U1, by file and then by line.
 - Sites, racks, tags, headings, faces and depths are compared without regard to case or to spaces
   at either end, even zero-width ones. An accented letter may be typed as one character or two.
   Nothing else is evened out, so R1 and R01 are two racks.
@@ -34,20 +43,23 @@ None.
 - Faces that start at the same unit but differ in height are a mismatch too.
 - A device whose faces disagree is checked for overlaps at both positions.
 - Rows for the same site and rack are one rack, even if they're in different files.
-- One bad row fails its whole file. The report gives the first such line, and uses none of that
-  file's devices. A file with only a header is fine, and an empty one fails.
+- Without `--skip-bad-rows`, one bad row fails its whole file. The report gives the first such line,
+  and uses none of that file's devices. A file with only a header is fine, and an empty one fails.
+- A row with several faults gets one reason: the first of its number of cells, site, rack, position,
+  height, face and depth. A position and height that are too large make a bad row too.
 - A row's cells are counted first. Next comes the limit on commas in a row of several lines, and
   then its headings or values. A line ends at LF or CR LF, so a lone CR in quotes doesn't end one.
 - A header that repeats one of the seven columns fails its file. Other headings may repeat.
-- A row whose cells are all blank is skipped, however many it has, even above the header. Below
-  the header, so is one that's blank but for a placeholder in the tag's column.
+- A row whose cells are all blank passes in silence, however many it has, even above the header.
+  Below the header, so does one that's blank but for a placeholder in the tag's column.
 - A file that's named twice, by any path, is audited once, under the name that sorts first.
   That's decided as the audit starts. A file fails if it can't be looked at then, or keeps changing.
 - Up to 64 files are read at a time. If `ulimit -n` leaves no room for that many, some may fail,
   and not the same ones each time.
 - Reads have no time limit, since the report mustn't depend on timing. So a hung mount means no
   report. So do more than 64 named pipes, if their writer starts with one that's waiting its turn.
-- The report has duplicates by tag, then overlaps and then mismatches by site, rack and unit, and
-  then failed files by name. Names sort as text, so R10 comes before R2. The order of the arguments
-  doesn't matter. The log, unlike the report, is in the order that things happened.
+- The report has duplicates by tag, then overlaps and then mismatches by site, rack and unit,
+  then skipped rows by file and line, and then failed files by name. Names sort as text, so R10
+  comes before R2. The order of the arguments doesn't matter. The log, unlike the report, is in the
+  order that things happened.
 - Control characters from an export or a file's name are shown as U+FFFD in the report.
