@@ -51,8 +51,8 @@ An export is UTF-8 CSV with a header. It needs these columns, in any order, and 
 |-|-|
 | `site`, `rack` | Their names |
 | `asset_tag` | The tag. If the device has none, nothing or a placeholder |
-| `position` | The device's lowest unit, from 1 |
-| `height` | How many units it takes, from 1 |
+| `position` | The device's lowest unit, from 1. For zero-unit gear, nothing or 0 |
+| `height` | How many units it takes, from 1. For zero-unit gear, 0 |
 | `face` | `front` or `rear` |
 | `depth` | `full` or `half` |
 
@@ -61,6 +61,13 @@ with any spaces at either end. Each is the same as a blank tag, and is shown as 
 whole cell counts, so `NA-1` and `--` are tags. Sites and racks may have these names.
 
 A full-depth device may have one row, or a row for each face with the same site, rack and tag.
+
+A row whose height is 0, and whose position is blank or 0, is zero-unit gear, such as a power strip.
+It needs a site and a rack, but its face and depth aren't read. Each such row is a device of its
+own. It's counted, and its tag is checked for duplicates, but it's never in an overlap or a
+mismatch. It's shown as:
+
+      site AMS, rack R1, line 4 of ams.csv: P-1, zero-unit
 
 A quoted cell may run over several lines. But two stray quotes, such as ditto marks, look just the
 same, and would hide the rows between them. So a row of several lines, even the header, fails its

@@ -12,13 +12,13 @@ pub type Device {
 
 // Whether two entries could be the front and the rear of one device.
 spec fn belong_together(front: Entry, rear: Entry) -> Bool {
-  front.face == :front
-    and rear.face == :rear
-    and front.depth == :full
-    and rear.depth == :full
+  front.mount?.face == :front
+    and rear.mount?.face == :rear
+    and front.mount?.depth == :full
+    and rear.mount?.depth == :full
     and front.rack_id() == rear.rack_id()
     and front.tag?.key == rear.tag?.key
-    and (front.tag is not none or front.span == rear.span)
+    and (front.tag is not none or front.span() == rear.span())
 }
 
 // Turns one file's entries into devices, in no particular order.
@@ -105,11 +105,11 @@ pub proof fn only_partners_are_joined(file: Str, listed: [Entry], front: Entry, 
 }
 
 spec fn agree(front: Entry, rear: Entry) -> Bool {
-  belong_together(front, rear) and front.span == rear.span
+  belong_together(front, rear) and front.span() == rear.span()
 }
 
 spec fn is_sound_pair(device: Device) -> Bool {
-  device.rear is some(rear) and rear.span == device.entry.span
+  device.rear is some(rear) and rear.span() == device.entry.span()
 }
 
 // How many of the devices have this entry.
@@ -161,13 +161,14 @@ fn join_faces(
 
 // Without a tag, nothing says that entries at different positions are one device.
 fn join_key(entry: Entry, must_agree: Bool) -> (RackId, Text?, Span?) {
-  (entry.rack_id(), entry.tag?.key, if must_agree or entry.tag is none { entry.span } else { none })
+  span = if must_agree or entry.tag is none { entry.span() } else { none }
+  (entry.rack_id(), entry.tag?.key, span)
 }
 
 spec fn has_no_pair(listed: [Entry], must_agree: Bool) -> Bool {
   every a in listed {
     every b in listed {
-      not belong_together(a, b) or (must_agree and a.span != b.span)
+      not belong_together(a, b) or (must_agree and a.span() != b.span())
     }
   }
 }
@@ -177,7 +178,7 @@ spec fn is_joined_from(device: Device, file: Str, listed: [Entry], must_agree: B
     and listed.has(device.entry)
     and device.rear is some(rear)
     and listed.has(rear)
-    and (rear.span == device.entry.span or not must_agree)
+    and (rear.span() == device.entry.span() or not must_agree)
 }
 
 // Joins the first full-depth front with the first full-depth rear, the second with the second, and
@@ -198,8 +199,8 @@ fn pair_faces(file: Str, group: [Entry], edit devices: List<Device>) -> List<Ent
     (old devices).has(device) or is_joined_from(device, file, group, false)
   }
 
-  fronts = group.filter(entry => entry.depth == :full and entry.face == :front)
-  rears = group.filter(entry => entry.depth == :full and entry.face == :rear)
+  fronts = group.filter(entry => entry.is_full_depth(:front))
+  rears = group.filter(entry => entry.is_full_depth(:rear))
   pairs = min(fronts.size, rears.size)
   for i in 0..pairs {
     invariant every entry: Entry {
@@ -210,11 +211,11 @@ fn pair_faces(file: Str, group: [Entry], edit devices: List<Device>) -> List<Ent
     devices.push(Device { file, entry: fronts[i], rear: rears[i] })
   }
 
-  group.filter(entry => entry.depth == :half) + fronts[pairs..] + rears[pairs..]
+  group.filter(entry => entry.mount?.depth != :full) + fronts[pairs..] + rears[pairs..]
 }
 
 pub fn Device.has_mismatched_faces(self) -> Bool {
-  @rear is some(rear) and rear.span != @entry.span
+  @rear is some(rear) and rear.span() != @entry.span()
 }
 
 // If a device's faces disagree, either may be right, so both count.
@@ -235,12 +236,16 @@ fn Device.collides_with(self, entry: Entry) -> Bool {
   @entry.collides_with(entry) or (@rear is some(rear) and rear.collides_with(entry))
 }
 
-pub fn Device.lowest_unit(self) -> Unit {
-  if @rear is some(rear) { min(@entry.span.bottom, rear.span.bottom) } else { @entry.span.bottom }
+// This is 0 for zero-unit gear, which sorts below U1.
+pub fn Device.lowest_unit(self) -> Int {
+  span = @entry.span() else return 0
+  if @rear?.mount is some(rear) { min(span.bottom, rear.span.bottom) } else { span.bottom }
 }
 
-pub fn Device.highest_unit(self) -> Unit {
-  if @rear is some(rear) { max(@entry.span.top, rear.span.top) } else { @entry.span.top }
+// This is none for zero-unit gear.
+pub fn Device.highest_unit(self) -> Unit? {
+  span = try @entry.span()
+  if @rear?.mount is some(rear) { max(span.top, rear.span.top) } else { span.top }
 }
 
 // Orders a rack's devices from the bottom up. No two have the same file and line, so there are no

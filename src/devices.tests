@@ -1,5 +1,5 @@
 import ./entries { Name }
-import ./samples { entry }
+import ./samples { entry, zero_unit }
 
 // Writes each device as its lines, with `=` between faces that agree and `!` between others.
 fn joined(listed: [Entry]) -> Text {
@@ -47,4 +47,11 @@ test "two sound devices that share a tag aren't crossed" {
 test "faces without a tag are joined only if they agree" {
   expect joined([full(2, "", 1, :front), full(3, "", 1, :rear)]) == "2=3"
   expect joined([full(2, "", 1, :front), full(3, "", 2, :rear)]) == "2 3"
+}
+
+test "zero-unit gear is joined to nothing, and doesn't come between two faces" {
+  tag = each("A", "")
+  expect joined([zero_unit(2, tag), zero_unit(3, tag)]) == "2 3"
+  expect joined([full(2, tag, 1, each(Face.all)), zero_unit(3, tag)]) == "2 3"
+  expect joined([full(2, tag, 1, :front), zero_unit(3, tag), full(4, tag, 1, :rear)]) == "2=4 3"
 }

@@ -29,14 +29,21 @@ pub type Name { pub readonly written: Text, pub readonly key: Text }
 
 pub fn Name.new(written: Str) -> Name { Name { written, key: unicode.name_key(written) } }
 
+// The space that a row takes in its rack.
+pub data Mount { span: Span, face: Face, depth: Depth }
+
 pub data Entry {
   line: Size,
   site: Name,
   rack: Name,
   tag: Name?,
-  span: Span,
-  face: Face,
-  depth: Depth,
+  mount: Mount?,  // Zero-unit gear, such as a power strip, has none.
+}
+
+pub fn Entry.span(self) -> Span? { @mount?.span }
+
+pub fn Entry.is_full_depth(self, face: Face) -> Bool {
+  @mount is some(mount) and mount.depth == :full and mount.face == face
 }
 
 // Two sites may each have a rack with the same name.
@@ -50,7 +57,9 @@ pub proof fn rack_id_is_site_and_rack(a: Entry, b: Entry) {
 }
 
 pub spec fn Entry.occupies(self, unit: Int, face: Face) -> Bool {
-  @span.bottom <= unit <= @span.top and (face == @face or @depth == :full)
+  @mount is some(mount)
+    and mount.span.bottom <= unit <= mount.span.top
+    and (face == mount.face or mount.depth == :full)
 }
 
 // Whether two entries would need the same space if they were in one rack.
@@ -60,11 +69,13 @@ pub fn Entry.collides_with(self, other: Entry) -> Bool {
     any face: Face { @occupies(unit, face) and other.occupies(unit, face) }
   }
 
-  shares_face = @face == other.face or @depth == :full or other.depth == :full
-  collides = shares_face and @span.intersects(other.span)
+  ours = @mount else return false
+  theirs = other.mount else return false
+  shares_face = ours.face == theirs.face or ours.depth == :full or theirs.depth == :full
+  collides = shares_face and ours.span.intersects(theirs.span)
 
-  spec lowest = max(@span.bottom, other.span.bottom)
-  spec shared_face = if @depth == :full { other.face } else { @face }
+  spec lowest = max(ours.span.bottom, theirs.span.bottom)
+  spec shared_face = if ours.depth == :full { theirs.face } else { ours.face }
   prove if collides {
     @occupies(lowest, shared_face) and other.occupies(lowest, shared_face)
   }

@@ -2,7 +2,7 @@
 import csv
 import unicode
 import ./devices { Device }
-import ./entries { Depth, Entry, Face, Name, Span }
+import ./entries { Depth, Entry, Face, Mount, Name, Span }
 
 pub data InvalidExport { line: Size, reason: Text }
 
@@ -88,6 +88,19 @@ fn read_entry(sheet: Sheet) -> Entry {
     site: read_name(sheet, :site) else fail invalid(row, "site is blank"),
     rack: read_name(sheet, :rack) else fail invalid(row, "rack is blank"),
     tag: read_tag(cell(sheet, :asset_tag)),
+    mount: if is_zero_unit(sheet) { none } else { read_mount(sheet) },
+  }
+}
+
+fn is_zero_unit(sheet: Sheet) -> Bool {
+  if cell(sheet, :height).to_int() != 0 { return false }
+  position = cell(sheet, :position)
+  position.is_empty() or position.to_int() == 0
+}
+
+fn read_mount(sheet: Sheet) -> Mount {
+  row = sheet.rows
+  Mount {
     span: Span.from_position(read_count(sheet, :position), read_count(sheet, :height))
       else fail invalid(row, "position and height are too large"),
     face: Face.from_name(cell(sheet, :face).lower_ascii())

@@ -1,5 +1,5 @@
 import tasks
-import ./samples { Placeholder, entry, export }
+import ./samples { Placeholder, entry, export, zero_unit }
 
 test "each row is an entry" {
   expect parse(export(["AMS,R1,A,10,2,front,full", "AMS,R1,,3,1,rear,half"]))
@@ -95,6 +95,27 @@ test row_refusal {
   "AMS,R1,\"B,1,1,front,half"                 => "3: a quote isn't closed"
 }
 
+test "a row of height 0, at a blank position or 0, is zero-unit whatever its face and depth" {
+  (position, height) = (each("", " ", "0", " 0 ", "00"), each("0", " 0 ", "00"))
+  sides = each(",", "front,full", "rear,half", "left,vertical")
+  expect parse(export(["AMS,R1,P,{position},{height},{sides}", "AMS,R1,N/A,,0,,"]))
+    == [zero_unit(2, "P"), zero_unit(3, "")]
+}
+
+test "any other blank or 0 position or height is refused" {
+  bad_position = each(",", "0,", ",2", "0,2", "x,0", "-1,0", "0.0,0", ",0.0", ",0U", ",-1")
+  expect row_refusal("AMS,R1,P,{bad_position},front,full")
+    == "3: position must be a whole number from 1 up"
+  expect row_refusal("AMS,R1,P,{each("10,0", "10,")},front,full")
+    == "3: height must be a whole number from 1 up"
+}
+
+test "zero-unit gear needs a site, a rack and all of its cells" {
+  expect row_refusal(",R1,P,,0,,") == "3: site is blank"
+  expect row_refusal("AMS,,P,,0,,") == "3: rack is blank"
+  expect row_refusal("AMS,R1,P,,0") == "3: a row has a different number of cells than the header"
+}
+
 test refusal {
   ""            => "1: the header has no site column"
   "site,rack,asset_tag,position,height,face\n" => "1: the header has no depth column"
@@ -162,6 +183,10 @@ test "rows that run together are refused, whichever column the quotes are in" {
     `",",",1,1,rear,full`,
     `",",",5,1,front,full`,
   ])) == runs_on(3, 4)
+}
+
+test "stray quotes can't hide a row in the cells that zero-unit gear doesn't use" {
+  expect refusal(export([`AMS,R1,P-1,,0,,"`, `AMS,R1,P-2,,0,,"`])) == runs_on(2, 3)
 }
 
 test "a header that runs on is refused before its headings are checked" {

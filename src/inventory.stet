@@ -125,7 +125,7 @@ spec fn are_the_mismatches(found: [Frozen<Device>], all: [Frozen<Device>]) -> Bo
 }
 
 spec fn faces_differ(device: Device) -> Bool {
-  device.rear is some(rear) and rear.span != device.entry.span
+  device.rear is some(rear) and rear.span() != device.entry.span()
 }
 
 spec fn are_in_order(found: Findings) -> Bool {

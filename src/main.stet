@@ -8,8 +8,9 @@ import ./report { Report }
 
 // Audits rack elevation exports for duplicate asset tags, overlapping devices, and full-depth
 // devices whose front and rear disagree. Each FILE is CSV with the columns site, rack, asset_tag,
-// position, height, face and depth. Exits with 0 if all is well, 1 if there are findings, and 2 if
-// a file couldn't be audited.
+// position, height, face and depth. A row whose height is 0, and whose position is blank or 0, is
+// zero-unit gear, such as a power strip, and only its tag is checked. Exits with 0 if all is well,
+// 1 if there are findings, and 2 if a file couldn't be audited.
 data Options { files: Files }
 
 type Files = List<cli.File> where it.size > 0

@@ -271,3 +271,63 @@ test "placeholders make no duplicate or mismatch, and are shown as no tag" with 
     expect ran.exit_code == 1
   })
 }
+
+test "zero-unit gear is counted, and overlaps nothing" with scenarios {
+  with_exports(() => {
+    write_file("ams.csv", export([
+      "AMS,R1,A-1,1,2,front,full",
+      "AMS,R1,P-1,,0,,",
+      "AMS,R1,P-2,0,0,left,vertical",
+      "AMS,R1,N/A,,0,front,full",
+      "AMS,R1,, 0 , 0 ,rear,full",
+    ]))
+    ran = run_command("ams.csv")
+    expect ran.stdout == "Audited 5 devices in 1 file: {nothing_found}\n" and ran.exit_code == 0
+  })
+}
+
+test "each zero-unit row is a device whose tag is checked, and sorts below U1" with scenarios {
+  with_exports(() => {
+    write_file("ams.csv", export([
+      "AMS,R1,P-1,1,1,front,full",
+      "AMS,R1,p-1,,0,rear,full",
+      "AMS,R2,P-2,,0,front,full",
+      "AMS,R2,P-2,,0,rear,full",
+    ]))
+    write_file("fra.csv", export(["FRA,R7,P-1,0,0,,"]))
+    ran = run_command("fra.csv ams.csv")
+    expect ran.stdout == """
+      Duplicate tag p-1
+        site AMS, rack R1, line 3 of ams.csv: p-1, zero-unit
+        site AMS, rack R1, line 2 of ams.csv: P-1, U1 front, full depth
+        site FRA, rack R7, line 2 of fra.csv: P-1, zero-unit
+
+      Duplicate tag P-2
+        site AMS, rack R2, line 4 of ams.csv: P-2, zero-unit
+        site AMS, rack R2, line 5 of ams.csv: P-2, zero-unit
+
+      Audited 5 devices in 2 files: 2 duplicate tags, 0 overlaps, 0 face mismatches.
+
+      """
+    expect ran.exit_code == 1
+  })
+}
+
+test "a row that's only nearly zero-unit still fails its file" with scenarios {
+  with_exports(() => {
+    write_file("a.csv", export(["AMS,R1,P-1,10,0,front,full"]))
+    write_file("b.csv", export(["AMS,R1,P-2,,2,front,full"]))
+    write_file("c.csv", export(["AMS,R1,P-3,,,,"]))
+    write_file("d.csv", export(["AMS,R1,P-4,,0,,", "AMS,,P-5,,0,,"]))
+    ran = run_command("a.csv b.csv c.csv d.csv")
+    expect ran.stdout == """
+      Not audited: a.csv: line 2: height must be a whole number from 1 up
+      Not audited: b.csv: line 2: position must be a whole number from 1 up
+      Not audited: c.csv: line 2: position must be a whole number from 1 up
+      Not audited: d.csv: line 3: rack is blank
+      Audited 0 devices in 0 files: {nothing_found} 4 files failed.
+
+      """
+    expect ran.exit_code == 2
+  })
+}

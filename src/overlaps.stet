@@ -17,6 +17,7 @@ pub fn find(rack: [Frozen<Device>]) -> List<(Size, Size)> {
 
   var pairs = List<(Size, Size)>()
   for lower in 0..rack.size {
+    top = rack[lower].highest_unit() else continue
     for upper in lower + 1..rack.size {
       invariant every i in 0..lower { has_conflicts_of(pairs, rack, i, rack.size) }
 
@@ -26,7 +27,7 @@ pub fn find(rack: [Frozen<Device>]) -> List<(Size, Size)> {
         and every pair in pairs { pair.0 < lower or (pair.0 == lower and pair.1 < upper) }
 
       // The rest start higher still.
-      if rack[upper].lowest_unit() > rack[lower].highest_unit() { break }
+      if rack[upper].lowest_unit() > top { break }
       if rack[lower].conflicts_with(rack[upper]) { pairs.push((lower, upper)) }
     }
   }

@@ -81,8 +81,12 @@ fn write_failure<E>(failure: FailedFile, print: fn(Str) fails E) {
 fn write_row<E>(file: Str, entry: Entry, print: fn(Str) fails E) {
   place = "site {entry.site.written}, rack {entry.rack.written}, line {entry.line} of {file}"
   tag = entry.tag?.written else "no tag"
-  details = "{tag}, {units(entry.span)} {entry.face.name}, {entry.depth.name} depth"
-  print(printf.replace_control_chars("  {place}: {details}"))
+  space = match entry.mount {
+    some(mount) => "{units(mount.span)} {mount.face.name}, {mount.depth.name} depth"
+    none => "zero-unit"
+  }
+
+  print(printf.replace_control_chars("  {place}: {tag}, {space}"))
 }
 
 fn units(span: Span) -> Text {

@@ -1,16 +1,18 @@
 // Short ways to build values in tests.
-import ./entries { Depth, Entry, Face, Name, Span }
+import ./entries { Depth, Entry, Face, Mount, Name, Span }
 
 // An entry in rack R1 of site AMS. An empty tag means that it has none.
 pub fn entry(line: Size, tag: Str, bottom: Int, top: Int, face: Face, depth: Depth) -> Entry {
+  Entry { ..zero_unit(line, tag), mount: Mount { span: Span { bottom, top }, face, depth } }
+}
+
+pub fn zero_unit(line: Size, tag: Str) -> Entry {
   Entry {
     line,
     site: Name("AMS"),
     rack: Name("R1"),
     tag: if tag.is_empty() { none } else { Name(tag) },
-    span: Span { bottom, top },
-    face,
-    depth,
+    mount: none,
   }
 }
 
