@@ -60,6 +60,19 @@ test "the findings don't depend on the order of arrival" (steps: List<model.Step
   expect stock.findings() == findings_of(files)
 }
 
+test "zero-unit gear never adds or removes an overlap or a mismatch" (steps: List<model.Step>) {
+  rows = model.rows_of(steps)
+  texts = model.File.all.map(file => (file.name, model.file_text(rows, file)))
+  with_gear = findings_of(texts.map(((file, text)) => Export(file, exports.parse(text))))
+  without_gear = findings_of(texts.map(((file, text)) => {
+    emptied = text.lines().map(line => if line.contains(",0,") { "" } else { line })
+    Export(file, exports.parse(emptied.join("\n")))
+  }))
+
+  expect with_gear.overlaps == without_gear.overlaps
+  expect with_gear.mismatches == without_gear.mismatches
+}
+
 test "a file can't be added twice" {
   ams = export_of("ams", ["AMS,R1,A,1,1,front,half"])
   sim.allow_panics(1)

@@ -11,7 +11,11 @@ type Depth = full | half
 type Position = Int where 1 <= it <= 5
 type Height = Int where 1 <= it <= 3
 
+// A zero-unit row is written with a height of 0, and with no position or 0.
+pub type Kind = mounted | zero_unit(has_position: Bool)
+
 pub data Row {
+  kind: Kind,  // The row's Step decides this.
   file: File,
   site: Site,
   rack: Rack,
@@ -24,17 +28,22 @@ pub data Row {
 }
 
 // Independent rows seldom make the two faces of a device, so a step can list both.
-pub type Step = one(Row) | both_faces(Row, rear_position: Position?)
+pub type Step =
+  | one(Row)
+  | both_faces(Row, rear_position: Position?)
+  | zero_unit(Row, has_position: Bool)
 
 pub fn rows_of(steps: [Step]) -> List<Row> {
   var rows = List<Row>()
   for step in steps {
     match step {
-      :one(row) => rows.push(row)
+      :one(row) => rows.push(Row { ..row, kind: :mounted })
       :both_faces(row, moved) => {
-        rows.push(Row { ..row, depth: :full, face: :front })
-        rows.push(Row { ..row, depth: :full, face: :rear, position: moved else row.position })
+        front = Row { ..row, kind: :mounted, depth: :full, face: :front }
+        rows.push(front)
+        rows.push(Row { ..front, face: :rear, position: moved else row.position })
       }
+      :zero_unit(row, has_position) => rows.push(Row { ..row, kind: :zero_unit(has_position) })
     }
   }
 
@@ -44,7 +53,12 @@ pub fn rows_of(steps: [Step]) -> List<Row> {
 pub fn file_text(rows: [Row], file: File) -> Text {
   lines = rows.filter(row => row.file == file).map(row => {
     tag = row.tag?.name else row.placeholder?.text else ""
-    "{row.site},{row.rack},{tag},{row.position},{row.height},{row.face},{row.depth}"
+    size = match row.kind {
+      :mounted => "{row.position},{row.height}"
+      :zero_unit(has_position) => if has_position { "0,0" } else { ",0" }
+    }
+
+    "{row.site},{row.rack},{tag},{size},{row.face},{row.depth}"
   })
 
   export(lines.map(line => line[..]))
@@ -52,7 +66,10 @@ pub fn file_text(rows: [Row], file: File) -> Text {
 
 data Line { number: Int, row: Row }
 
-fn units(row: Row) -> List<Int> { List.filled_by(row.height, i => row.position + i) }
+fn units(row: Row) -> List<Int> {
+  if row.kind is :zero_unit(_) { [] } else { List.filled_by(row.height, i => row.position + i) }
+}
+
 fn same_rack(a: Row, b: Row) -> Bool { a.site == b.site and a.rack == b.rack }
 
 fn collide(a: Row, b: Row) -> Bool {
@@ -63,6 +80,8 @@ fn collide(a: Row, b: Row) -> Bool {
 
 fn can_join(front: Row, rear: Row, must_agree: Bool) -> Bool {
   front.file == rear.file
+    and front.kind == :mounted
+    and rear.kind == :mounted
     and same_rack(front, rear)
     and front.tag == rear.tag
     and front.face == :front
@@ -94,7 +113,7 @@ fn devices_of(rows: [Row]) -> List<List<Line>> {
 
   found.filter(lines => lines.size > 0).sorted_by(lines => {
     first = lines[0]
-    lowest = min(first.row.position, lines[lines.size - 1].row.position)
+    lowest = lines.flat_map(line => units(line.row)).min() else 0
     (first.row.site.name, first.row.rack.name, lowest, first.row.file.name, first.number)
   })
 }
@@ -105,7 +124,11 @@ fn finding(heading: Str, lines: [Line]) -> Text {
     row = line.row
     top = if row.height == 1 { "" } else { "-U{row.position + row.height - 1}" }
     text += "  site {row.site}, rack {row.rack}, line {line.number} of {row.file}: "
-    text += "{row.tag?.name else "no tag"}, U{row.position}{top} {row.face}, {row.depth} depth\n"
+    text += "{row.tag?.name else "no tag"}, "
+    text += match row.kind {
+      :zero_unit(_) => "zero-unit\n"
+      else => "U{row.position}{top} {row.face}, {row.depth} depth\n"
+    }
   }
 
   text + "\n"

@@ -31,7 +31,10 @@ def random_rows(is_long):
             "depth": rng.choice(["full", "half"]),
             "notes": rng.choice(["", "spare, old", "two\nlines"]),
         }
-        if rng.random() < 0.5:
+        if rng.random() < 0.1:
+            unread = rng.choice([{}, {"face": "", "depth": "vertical"}])
+            rows.append({**row, "position": rng.choice(["", 0]), "height": 0, **unread})
+        elif rng.random() < 0.5:
             rows.append(row)
         else:
             moved = rng.choice([{}, {}, {"position": row["position"] + 1}, {"height": 3}])
@@ -66,7 +69,7 @@ def rack(row):
 
 
 def units(row):
-    return range(row.position, row.position + row.height)
+    return range(row.position, row.position + row.height) if row.height else range(0)
 
 
 def grouped(items, key):
@@ -80,8 +83,8 @@ def grouped(items, key):
 def join(rows):
     groups = grouped(rows, lambda row: (row.file, rack(row), row.asset_tag.lower()))
     for (_, _, tag), left in groups.items():
-        fronts = [row for row in left if (row.depth, row.face) == ("full", "front")]
-        rears = [row for row in left if (row.depth, row.face) == ("full", "rear")]
+        fronts = [row for row in left if row.height and (row.depth, row.face) == ("full", "front")]
+        rears = [row for row in left if row.height and (row.depth, row.face) == ("full", "rear")]
         for must_agree in [True, False] if tag else [True]:
             for front, rear in itertools.product(fronts, rears):
                 can_join = units(front) == units(rear) or not must_agree
@@ -101,9 +104,10 @@ def finding(heading, *devices):
     yield heading
     for row in itertools.chain(*devices):
         top = f"-U{units(row)[-1]}" if row.height > 1 else ""
+        mount = f"U{row.position}{top} {row.face}, {row.depth} depth" if row.height else "zero-unit"
         yield (
             f"  site {row.site}, rack {row.rack}, line {row.line} of {row.file}: "
-            f"{row.asset_tag or 'no tag'}, U{row.position}{top} {row.face}, {row.depth} depth"
+            f"{row.asset_tag or 'no tag'}, {mount}"
         )
     yield ""
 
@@ -121,7 +125,7 @@ for n, file in enumerate(files):
     else:
         rows += placed
 
-devices = sorted(join(rows), key=lambda d: (rack(d[0]), min(r.position for r in d), d[0][:2]))
+devices = sorted(join(rows), key=lambda d: (rack(d[0]), min(r.position or 0 for r in d), d[0][:2]))
 tags = grouped(devices, lambda device: device[0].asset_tag.lower())
 duplicates = [tags[tag] for tag in sorted(tags) if tag and len(tags[tag]) > 1]
 overlaps = [

@@ -32,3 +32,10 @@ assert summary == (
     f"Audited {devices:,} devices in {sites} files: "
     f"{sites} duplicate tags, {sites} overlaps, {sites} face mismatches."
 ), summary
+
+# Zero-unit gear all sorts to one place in its rack. Comparing each two would take many minutes.
+with open("strips.csv", "w") as export:
+    export.write(f"{rows[0]}\n" + "".join(f"S,R,P{n},,0,,\n" for n in range(300_000)))
+command = [os.environ["PROGRAM"], "strips.csv"]
+audit = subprocess.run(command, capture_output=True, text=True, timeout=30)
+assert audit.returncode == 0 and audit.stdout.startswith("Audited 300,000 devices in 1 file"), audit
