@@ -113,7 +113,7 @@ fn load(source: Source) -> Export {
   claim if succeeds {
     any io.read_text(path, _) returned text {
       path.display() == source.file.path().display()
-        and result == Export(source.file.text(), exports.parse(text))
+        and result == Export(source.file.text(), exports.parse(text).entries)
     }
   }
 
@@ -127,7 +127,7 @@ fn load(source: Source) -> Export {
     }
   }
 
-  parsed = cores.compute(() => Export(name, exports.parse(text))) catch problem {
+  parsed = cores.compute(() => Export(name, exports.parse(text).entries)) catch problem {
     fail FailedFile { file: name, reason: "line {problem.line}: {problem.reason}" }
   }
 

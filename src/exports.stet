@@ -24,9 +24,12 @@ pub fn Export.new(file: Str, listed: [Entry]) -> Export {
   Export { file, devices: frozen }
 }
 
-// Returns every entry in the order of its line, or fails at the first line that's wrong.
-pub fn parse(text: Str) -> List<Entry> {
-  read_entries(text) catch csv.ParseError(problem) {
+// Each row below the header that isn't blank is in one of these lists, in the order of its line.
+pub data Rows { entries: List<Entry>, skipped: List<InvalidExport> }
+
+// Fails at the first line that's wrong and can't be skipped.
+pub fn parse(text: Str, skip_bad_rows: Bool = false) -> Rows {
+  read_rows(text, skip_bad_rows) catch csv.ParseError(problem) {
     fail InvalidExport { line: problem.line, reason: "{problem.kind.message()}" }
   }
 }
@@ -37,17 +40,27 @@ type Column = site | rack | asset_tag | position | height | face | depth
 // The rows below an export's header. `places` says where each Column is among a row's cells.
 type Sheet { rows: csv.Reader, width: Size, places: List<Size> }
 
-fn read_entries(text: Str) -> List<Entry> {
-  var sheet = read_header(text), found = List<Entry>()
+fn read_rows(text: Str, skip_bad_rows: Bool) -> Rows {
+  var sheet = read_header(text), found = Rows { entries: [], skipped: [] }
   tag_place = sheet.places[Int(Column.asset_tag)]
-  while next_row(edit sheet.rows, tag_place) { found.push(read_entry(sheet)) }
+  while next_row(edit sheet.rows, tag_place) {
+    check_not_run_together(sheet.rows, sheet.width)
+    entry = read_entry(sheet) catch problem {
+      if not skip_bad_rows { fail problem }
+      found.skipped.push(problem)
+      continue
+    }
+
+    found.entries.push(entry)
+  }
+
   found
 }
 
 // This doesn't use `csv.named_reader`, which refuses a blank row unless it's as wide as the header.
 fn read_header(text: Str) -> Sheet {
   var rows = csv.reader(text, ',')
-  if next_row(edit rows, tag_place: none) { check_not_run_together(rows) }
+  if next_row(edit rows, tag_place: none) { check_not_run_together(rows, rows.row.size) }
   headings = rows.row.map(heading => unicode.name_key(trim(heading)))
   if Column.all.any(column => headings.count(heading => heading == column.name) > 1) {
     fail csv.ParseError { line: rows.line, kind: :duplicate_column }
@@ -77,12 +90,7 @@ fn next_row(edit rows: csv.Reader, tag_place: Size?) -> Bool {
 
 fn read_entry(sheet: Sheet) -> Entry {
   row = sheet.rows
-  if row.row.size != sheet.width {
-    fail csv.ParseError { line: row.line, kind: :wrong_cell_count }
-  }
-
-  check_not_run_together(row)
-
+  check_width(row, sheet.width)
   Entry {
     line: row.line,
     site: read_name(sheet, :site) else fail invalid(row, "site is blank"),
@@ -110,13 +118,22 @@ fn read_mount(sheet: Sheet) -> Mount {
   }
 }
 
-// Stray quotes can make one valid row out of several, whose separators then end up in its cells.
-// The row must be the header, or as wide as it.
-fn check_not_run_together(rows: csv.Reader) {
+// Stray quotes can make one row out of several. It then has the wrong width, or their separators
+// end up in its cells. Such a row is never skipped, since that would hide all but the first.
+fn check_not_run_together(rows: csv.Reader, width: Size) {
   line_breaks = rows.row.sum(value => value.count("\n"))
-  if line_breaks > 0 and rows.row.sum(value => value.count(",")) >= rows.row.size - 1 {
+  if line_breaks == 0 { return }
+
+  check_width(rows, width)
+  if rows.row.sum(value => value.count(",")) >= width - 1 {
     last_line = rows.line + line_breaks
     fail invalid(rows, "the row runs on to line {last_line}, so a stray quote may be hiding rows")
+  }
+}
+
+fn check_width(rows: csv.Reader, width: Size) {
+  if rows.row.size != width {
+    fail invalid(rows, "{csv.ErrorKind.wrong_cell_count.message()}")
   }
 }
 

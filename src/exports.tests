@@ -1,10 +1,12 @@
 import tasks
 import ./samples { Placeholder, entry, export, zero_unit }
 
+fn entries_in(text: Str) -> List<Entry> { parse(text).entries }
+
 test "each row is an entry" {
-  expect parse(export(["AMS,R1,A,10,2,front,full", "AMS,R1,,3,1,rear,half"]))
+  expect entries_in(export(["AMS,R1,A,10,2,front,full", "AMS,R1,,3,1,rear,half"]))
     == [entry(2, "A", 10, 11, :front, :full), entry(3, "", 3, 3, :rear, :half)]
-  expect parse(export([])).is_empty()
+  expect entries_in(export([])).is_empty()
 }
 
 // It has a byte-order mark, CR LF, blank rows, stray spaces, and a cell that takes two lines.
@@ -14,18 +16,18 @@ const from_spreadsheet = "\u{feff}Depth,Face,Notes, Site ,Rack,Asset_Tag,Positio
   + "half,rear,,AMS,R1,B,3,1"
 
 test "a spreadsheet's export is read, with the lines that an editor shows" {
-  expect parse(from_spreadsheet)
+  expect entries_in(from_spreadsheet)
     == [entry(2, "A", 10, 11, :front, :full), entry(6, "B", 3, 3, :rear, :half)]
 }
 
 test "a blank row is skipped, however many cells it has, even above the header" {
   blank = each(" ", "\t", ",,", ",,,,,,", ", ,,,,,,,,")
-  expect parse("{blank}\n" + export([blank, "AMS,R1,A,1,1,front,half", blank]))
+  expect entries_in("{blank}\n" + export([blank, "AMS,R1,A,1,1,front,half", blank]))
     == [entry(4, "A", 1, 1, :front, :half)]
 }
 
 // A line break in a cell moves the rows below it.
-fn without_lines(text: Str) -> List<Entry> { parse(text).map(row => Entry { ..row, line: 0 }) }
+fn without_lines(text: Str) -> List<Entry> { entries_in(text).map(row => Entry { ..row, line: 0 }) }
 
 test "whatever makes a row blank is also ignored at either end of any cell" {
   rows = ["AMS,R1,A,10,2,front,full", "AMS,R1,,3,1,rear,half"]
@@ -42,12 +44,12 @@ test "whatever makes a row blank is also ignored at either end of any cell" {
 
 test "columns with no heading are ignored" {
   text = ",site,rack,asset_tag,position,height,face,depth,\nx,AMS,R1,A,1,1,front,half,y\n"
-  expect parse(text) == [entry(2, "A", 1, 1, :front, :half)]
+  expect entries_in(text) == [entry(2, "A", 1, 1, :front, :half)]
 }
 
 test "two columns of notes may have the same heading" {
   text = "site,rack,asset_tag,position,height,face,depth,Notes,notes\nAMS,R1,A,1,1,front,half,x,y\n"
-  expect parse(text) == [entry(2, "A", 1, 1, :front, :half)]
+  expect entries_in(text) == [entry(2, "A", 1, 1, :front, :half)]
 }
 
 type Heading = needed(Column) | notes | unnamed | other(u8)
@@ -70,12 +72,12 @@ test "an added column matters only if it repeats one that's read" (added: List<(
   if added.any(((heading, _)) => heading is :needed(_)) {
     expect refusal(text) == "1: two columns have the same name"
   } else {
-    expect parse(text) == [entry(2, "A", 1, 1, :front, :half)]
+    expect entries_in(text) == [entry(2, "A", 1, 1, :front, :half)]
   }
 }
 
 fn refusal(text: Str) -> Text {
-  _ = parse(text) catch problem { return "{problem.line}: {problem.reason}" }
+  _ = entries_in(text) catch problem { return "{problem.line}: {problem.reason}" }
   "accepted"
 }
 
@@ -98,7 +100,7 @@ test row_refusal {
 test "a row of height 0, at a blank position or 0, is zero-unit whatever its face and depth" {
   (position, height) = (each("", " ", "0", " 0 ", "00"), each("0", " 0 ", "00"))
   sides = each(",", "front,full", "rear,half", "left,vertical")
-  expect parse(export(["AMS,R1,P,{position},{height},{sides}", "AMS,R1,N/A,,0,,"]))
+  expect entries_in(export(["AMS,R1,P,{position},{height},{sides}", "AMS,R1,N/A,,0,,"]))
     == [zero_unit(2, "P"), zero_unit(3, "")]
 }
 
@@ -127,24 +129,24 @@ test "a placeholder is no tag, in any case and with any spaces at its ends" {
   word = each(Placeholder.all).text
   space = each("", " ", "\u{a0}", "\u{200b}")
   tag = "{space}{each(word.upper_ascii(), word.lower_ascii())}{space}"
-  expect parse(export(["AMS,R1,{tag},1,1,front,half"])) == [entry(2, "", 1, 1, :front, :half)]
+  expect entries_in(export(["AMS,R1,{tag},1,1,front,half"])) == [entry(2, "", 1, 1, :front, :half)]
 }
 
 test "a tag that only contains a placeholder is still a tag" {
   word = each(Placeholder.all).text
   tag = each("{word}-1", "1 {word}", "{word}{word}")
-  expect parse(export(["AMS,R1,{tag},1,1,front,half"])) == [entry(2, tag, 1, 1, :front, :half)]
+  expect entries_in(export(["AMS,R1,{tag},1,1,front,half"])) == [entry(2, tag, 1, 1, :front, :half)]
 }
 
 test "a site or a rack may have a placeholder's name" {
   word = each(Placeholder.all).text
-  expect parse(export(["{word},{word},A,1,1,front,half"]))
+  expect entries_in(export(["{word},{word},A,1,1,front,half"]))
     == [Entry { ..entry(2, "A", 1, 1, :front, :half), site: Name(word), rack: Name(word) }]
   expect row_refusal("{word},,,,,,") == "3: rack is blank"
 }
 
 test "a row that's blank but for a placeholder tag is skipped" {
-  expect parse(export([each(",,N/A,,,,", ",,N/A", " , , tbd ,,,,,,,")])).is_empty()
+  expect entries_in(export([each(",,N/A,,,,", ",,N/A", " , , tbd ,,,,,,,")])).is_empty()
   expect row_refusal(",,A,,,,") == "3: site is blank"
 }
 
@@ -162,7 +164,7 @@ test "a placeholder is read as a blank tag is, even in a row that's blank, short
   with_word = "{headings.join(",")}\n{cells.join(",")}\n"
 
   expect refusal(with_word) == refusal(with_blank)
-  if refusal(with_blank) == "accepted" { expect parse(with_word) == parse(with_blank) }
+  if refusal(with_blank) == "accepted" { expect entries_in(with_word) == entries_in(with_blank) }
 }
 
 fn runs_on(first: Int, last: Int) -> Text {
@@ -224,14 +226,19 @@ test "a comment is refused only if it has several lines, and the row has the com
   if line_breaks > 0 and in_tag + in_comment >= header.count(",") {
     expect refusal(text) == runs_on(2, 2 + line_breaks)
   } else {
-    expect parse(text) == [entry(2, tag, 1, 1, :front, :half)]
+    expect entries_in(text) == [entry(2, tag, 1, 1, :front, :half)]
   }
 }
 
-// Checks that an export with a device on each line from the second is read in full or refused.
+// Checks that an export with a device on each line from the second is read in full or refused. If
+// bad rows are skipped, each line has to be read or skipped, and not both.
 fn expect_no_hidden_row(text: Str, device_count: Size) {
-  found = parse(text) catch _ { return }
-  expect found.map(row => Int(row.line)) == List.filled_by(device_count, i => i + 2)
+  for skip_bad_rows in [false, true] {
+    found = parse(text, skip_bad_rows) catch _ { continue }
+    lines = found.entries.map(row => Int(row.line)) + found.skipped.map(row => Int(row.line))
+    expect lines.sorted() == List.filled_by(device_count, i => i + 2)
+    expect skip_bad_rows or (found.skipped.is_empty() and lines.is_sorted())
+  }
 }
 
 test "no two stray quotes hide a row, wherever they fall below the header" {
@@ -274,6 +281,66 @@ test "a damaged export doesn't hang or crash the parser" (position: u16, new_byt
   if new_byte is some(byte) { input[index] = byte } else { input.truncate(index) }
   _ = tasks.isolated(
     limits: tasks.Limits { cpu: :total(1s), memory: 1 << 28 },
-    () => refusal(input.utf8_lossy()),
+    () => refusal(input.utf8_lossy()) + when_skipping(input.utf8_lossy()),
   )
+}
+
+// Gives the lines that are read and the rows that are skipped, or else why the file fails.
+fn when_skipping(text: Str) -> Text {
+  found = parse(text, skip_bad_rows: true) catch problem {
+    return "{problem.line}: {problem.reason}"
+  }
+
+  skipped = found.skipped.map(row => ", skipped {row.line}: {row.reason}")
+  "read {found.entries.map(row => row.line)}{skipped.join("")}"
+}
+
+const good_row = "AMS,R1,A,1,1,front,half"
+
+test "a bad row is skipped for the reason that would fail its file" {
+  row = each(
+    " ,R1,B,1,1,front,half",
+    "AMS,,B,,0,,",
+    "AMS,R1,B,U12,1,front,half",
+    "AMS,R1,B,1,0,front,half",
+    "AMS,R1,B,9223372036854775807,2,front,half",
+    "AMS,R1,B,1,1,back,deep",
+    "AMS,R1,B,1,1,front,3/4",
+    "AMS,R1,B,1,1,front,half,",
+    "Total: 9",
+    `AMS,R1,"B,1,1,front,half,a,b,c"`,
+    "AMS,R1,\"B\r1\",1",
+  )
+  expect when_skipping(export([good_row, row, good_row]))
+    == "read [2, 4], skipped {row_refusal(row)}"
+}
+
+test "a blank row isn't listed as skipped" {
+  blank = each("", " ", ",,", ",,,,,,", ",,N/A", ",,,,,,,,,", "\"\n\"")
+  expect when_skipping(export([good_row, blank])) == "read [2]"
+}
+
+test "a bad row of several lines is skipped by its first line" {
+  expect when_skipping(export(["AMS,R1,\"a,b,c\n,d,e\",1,two,front,half", good_row]))
+    == "read [4], skipped 2: height must be a whole number from 1 up"
+}
+
+test "the first problem that leaves the rows unclear fails the file, even after a bad row" {
+  unclear = each(
+    `AMS,R1,19" shelf,1,1,front,half`,
+    `AMS,R1,"B"x,1,1,front,half`,
+    `AMS,R1,"B,1,1,front,half`,
+    "AMS,R1,B\r,1,1,front,half",
+    "AMS,R1,\"B\n\",1,1,front",
+    "AMS,R1,\"B\n\",1,1,front,half,",
+    "AMS,R1,\"B,,,\n,,,\",x,1,front,half",
+  )
+  expect row_refusal(unclear).starts_with("3: ")
+  expect when_skipping(export(["Total: 9", unclear, "later\rproblem"])) == row_refusal(unclear)
+}
+
+test "a bad header is never skipped" {
+  header = each("site,rack,asset_tag,position,height,face", "site,Site", "\"site\nrack\"")
+  text = "{header}\n{export([good_row])}"
+  expect refusal(text).starts_with("1: ") and when_skipping(text) == refusal(text)
 }

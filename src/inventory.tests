@@ -4,7 +4,7 @@ import tasks
 import ./model
 import ./samples { export }
 
-fn export_of(file: Str, rows: [Str]) -> Export { Export(file, exports.parse(export(rows))) }
+fn export_of(file: Str, rows: [Str]) -> Export { Export(file, exports.parse(export(rows)).entries) }
 
 fn findings_of(arrivals: [Export]) -> Findings {
   var stock = Inventory.new()
@@ -51,7 +51,9 @@ test "mismatches are in order of rack" {
 
 test "the findings don't depend on the order of arrival" (steps: List<model.Step>, seed: u64) {
   rows = model.rows_of(steps)
-  files = model.File.all.map(file => Export(file.name, exports.parse(model.file_text(rows, file))))
+  files = model.File.all.map(
+    file => Export(file.name, exports.parse(model.file_text(rows, file)).entries)
+  )
 
   var arrivals = files.flat_map(file => file.devices), rng = random.new(seed)
   rng.shuffle(edit arrivals)
@@ -63,10 +65,10 @@ test "the findings don't depend on the order of arrival" (steps: List<model.Step
 test "zero-unit gear never adds or removes an overlap or a mismatch" (steps: List<model.Step>) {
   rows = model.rows_of(steps)
   texts = model.File.all.map(file => (file.name, model.file_text(rows, file)))
-  with_gear = findings_of(texts.map(((file, text)) => Export(file, exports.parse(text))))
+  with_gear = findings_of(texts.map(((file, text)) => Export(file, exports.parse(text).entries)))
   without_gear = findings_of(texts.map(((file, text)) => {
     emptied = text.lines().map(line => if line.contains(",0,") { "" } else { line })
-    Export(file, exports.parse(emptied.join("\n")))
+    Export(file, exports.parse(emptied.join("\n")).entries)
   }))
 
   expect with_gear.overlaps == without_gear.overlaps

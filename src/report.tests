@@ -3,7 +3,7 @@ import ./samples { export }
 
 fn report_on(rows: [Str], failed: [FailedFile] = []) -> Text {
   var stock = inventory.Inventory.new(), text = ""
-  stock.add(exports.Export("ams.csv", exports.parse(export(rows))))
+  stock.add(exports.Export("ams.csv", exports.parse(export(rows)).entries))
   report = Report {
     files_read: 1,
     device_count: stock.device_count(),
