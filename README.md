@@ -9,9 +9,10 @@ Reads many sites' rack elevation exports at once, and reports:
 
     stet build -o tmp/rack-audit
     tmp/rack-audit examples/*.csv
+    tmp/rack-audit --skip-bad-rows examples/*.csv
 
 The report goes to standard output, and each file's progress to standard error. For the exports in
-examples/, the report is:
+examples/, the report without the option is:
 
     Duplicate tag A-102
       site AMS, rack R01, line 5 of examples/ams.csv: A-102, U12 front, half depth
@@ -31,9 +32,9 @@ examples/, the report is:
 
 | Exit code | Meaning |
 |-|-|
-| 0 | Every file was audited, and nothing was found |
-| 1 | Every file was audited, and there are findings |
-| 2 | A file couldn't be read or parsed, or the command line is wrong |
+| 0 | Every row of every file was audited, and nothing was found |
+| 1 | Every row of every file was audited, and there are findings |
+| 2 | A file couldn't be read or parsed, a row was skipped, or the command line is wrong |
 | 3 | The report couldn't be written |
 | 101, 102 | The program has a bug, or ran out of memory |
 | 141 | The report's reader stopped early, as with `\| head` |
@@ -79,6 +80,29 @@ six for seven columns, seven for eight. The report gives the row's first and las
 A true comment of several lines with that many commas is refused too. A row on one line may hold any
 number. Stray quotes can still go unnoticed if the lines that they join are short of commas, or if
 one in the header is closed in an earlier column, which makes the header wider.
+
+## Skipping bad rows
+
+A row is bad if it has the wrong number of cells, a blank site or rack, or a position, height, face
+or depth that the table above doesn't allow. One bad row fails its whole file, unless you give
+`--skip-bad-rows`, before or after the files. Each bad row is then skipped, and the rest of its file
+is audited. Skipped rows are listed after the findings, by file and by first line:
+
+    Skipped: examples/lhr.csv: line 2: position must be a whole number from 1 up
+    Audited 6 devices in 3 files: 1 duplicate tag, 1 overlap, 1 face mismatch. 1 row skipped.
+
+The exit code is then 2, and the log has a line for each such file, such as
+`warn: skipped bad rows file="examples/lhr.csv" rows=1`. Nothing in a skipped row is used, so its
+tag isn't checked, and the other face of its device is audited alone. Blank rows aren't listed. A
+file counts as audited even if all of its rows are skipped.
+
+Some problems leave it unclear where the rows are, and still fail the whole file:
+- It can't be read, isn't UTF-8, or has a bad header.
+- A quote is misplaced or never closed, or a lone CR is outside quotes.
+- A row of several lines has the wrong number of cells, or the commas for two rows.
+
+The "Not audited" line gives the first of these, and none of that file's rows is audited or listed
+as skipped.
 
 NOTES.md has the finer rules.
 

@@ -8,7 +8,7 @@ import tasks
 import server/mailbox
 import ./exports { Export }
 import ./inventory { Inventory }
-import ./report { FailedFile, Report }
+import ./report { FailedFile, Report, SkippedRow }
 import ./sources { Source }
 
 // This bounds the open files and the text in memory. Further files wait for their turn.
@@ -17,7 +17,18 @@ const files_at_once = 64
 // A file's devices arrive together, so a file that fails partway adds none.
 shared port Intake = mailbox.Mailbox<Export, ()>
 
-pub fn run(named: [cli.File]) -> Report {
+// How a file's task ended. A file that fails has no skipped rows.
+type Outcome = audited(skipped: List<SkippedRow>) | failed(FailedFile)
+
+fn Outcome.skipped(self) -> List<SkippedRow> {
+  if self is :audited(rows) { rows } else { [] }
+}
+
+fn Outcome.failure(self) -> FailedFile? {
+  if self is :failed(failure) { failure } else { none }
+}
+
+pub fn run(named: [cli.File], skip_bad_rows: Bool) -> Report {
   // The report has what was found in the inventory that counted its files.
   claim any Inventory.findings(stock) returned found {
     result.findings == found
@@ -39,7 +50,8 @@ pub fn run(named: [cli.File]) -> Report {
     (_, outcomes) = tasks.all(
       () => mailbox.serve(Intake, export => stock.add(export)),
       () => {
-        outcomes = tasks.map(files, max_tasks: files_at_once, source => submit(source))
+        outcomes =
+          tasks.map(files, max_tasks: files_at_once, source => submit(source, skip_bad_rows))
         Intake.close()
         outcomes
       },
@@ -47,7 +59,7 @@ pub fn run(named: [cli.File]) -> Report {
 
     // These are in the order of `files`, which is sorted, whichever finished first.
     proof failures_keep_order(files, outcomes)
-    failed = outcomes.filter_map(outcome => outcome)
+    failed = outcomes.filter_map(outcome => outcome.failure())
     if stock.file_count() + failed.size != files.size {
       panic("each file is either added or failed")
     }
@@ -56,20 +68,21 @@ pub fn run(named: [cli.File]) -> Report {
       files_read: stock.file_count(),
       device_count: stock.device_count(),
       findings: stock.findings(),
+      skipped: outcomes.flat_map(outcome => outcome.skipped()),
       failed,
     }
   }
 }
 
-proof fn failures_keep_order(files: [Source], outcomes: [FailedFile?]) {
+proof fn failures_keep_order(files: [Source], outcomes: [Outcome]) {
   require files.strictly_sorted((a, b) => a.file.text() < b.file.text())
   require outcomes.size <= files.size
   require every i, outcome in outcomes {
-    if outcome is some(failure) { failure.file == files[i].file.text() }
+    if outcome is :failed(failure) { failure.file == files[i].file.text() }
   }
 
-  claim outcomes.filter_map(outcome => outcome).strictly_sorted((a, b) => a.file < b.file)
-  claim every failure in outcomes.filter_map(outcome => outcome) {
+  claim outcomes.filter_map(outcome => outcome.failure()).strictly_sorted((a, b) => a.file < b.file)
+  claim every failure in outcomes.filter_map(outcome => outcome.failure()) {
     any i in 0..outcomes.size { failure.file == files[i].file.text() }
   }
 
@@ -77,43 +90,57 @@ proof fn failures_keep_order(files: [Source], outcomes: [FailedFile?]) {
 }
 
 // Returns a bad file's failure as a value, since failing would cancel the other files' tasks.
-fn submit(source: Source) -> FailedFile? {
+fn submit(source: Source, skip_bad_rows: Bool) -> Outcome {
   // Either the inventory gets just what was loaded, or it gets nothing and the file is named.
-  claim if result is none { mailbox.call returned _ }
-  claim if result is some(failure) {
+  claim if result is :audited(_) { mailbox.call returned _ }
+  claim if result is :failed(failure) {
     failure.file == source.file.text() and mailbox.call never called and load failed _
   }
 
   claim before mailbox.call<Export, ()>(_, export, _) {
-    last load returned loaded and export == loaded
+    last load returned loaded and export == loaded.export
   }
 
   name = source.file.text()
   logging.info("reading", [("file", "{name}")])
-  parsed = load(source) catch FailedFile(failure) {
+  loaded = load(source, skip_bad_rows) catch FailedFile(failure) {
     logging.error("failed", [("file", "{name}"), ("reason", "{failure.reason}")])
-    return failure
+    return :failed(failure)
   }
 
-  count = parsed.devices.size
-  mailbox.call(Intake, parsed) catch _ { panic("the intake is open until every file is done") }
+  Loaded { export, skipped } = take loaded
+  count = export.devices.size
+  mailbox.call(Intake, export) catch _ { panic("the intake is open until every file is done") }
   logging.info("parsed", [("file", "{name}"), ("devices", "{count}")])
-  none
+  if not skipped.is_empty() {
+    logging.warn("skipped bad rows", [("file", "{name}"), ("rows", "{skipped.size}")])
+  }
+
+  :audited(skipped)
+}
+
+data Loaded { export: Export, skipped: List<SkippedRow> }
+
+fn Loaded.new(file: Str, rows: exports.Rows) -> Loaded {
+  Loaded {
+    export: Export(file, rows.entries),
+    skipped: rows.skipped.map(row => SkippedRow { file, line: row.line, reason: row.reason }),
+  }
 }
 
 // Other threads do both the reading and the parsing, so a slow or large file holds up no other.
-fn load(source: Source) -> Export {
-  claim if succeeds { result.file == source.file.text() }
+fn load(source: Source, skip_bad_rows: Bool) -> Loaded {
+  claim if succeeds { result.export.file == source.file.text() }
   claim if fails FailedFile(failure) { failure.file == source.file.text() }
 
   // A file isn't refused without cause, and one that might be a repeat is always refused.
   claim fails == (source.target is :unknown(_) or io.read_text failed _ or exports.parse failed _)
 
-  // The export has all the rows that are parsed from the whole of this file.
+  // The result has all the rows that are parsed from the whole of this file.
   claim if succeeds {
     any io.read_text(path, _) returned text {
       path.display() == source.file.path().display()
-        and result == Export(source.file.text(), exports.parse(text).entries)
+        and result == Loaded(source.file.text(), exports.parse(text, skip_bad_rows))
     }
   }
 
@@ -127,7 +154,7 @@ fn load(source: Source) -> Export {
     }
   }
 
-  parsed = cores.compute(() => Export(name, exports.parse(text).entries)) catch problem {
+  parsed = cores.compute(() => Loaded(name, exports.parse(text, skip_bad_rows))) catch problem {
     fail FailedFile { file: name, reason: "line {problem.line}: {problem.reason}" }
   }
 

@@ -6,7 +6,15 @@ import ./inventory { Findings }
 
 pub data FailedFile { file: Text, reason: Text }
 
-pub data Report { files_read: Int, device_count: Int, findings: Findings, failed: List<FailedFile> }
+pub data SkippedRow { file: Text, line: Size, reason: Text }
+
+pub data Report {
+  files_read: Int,
+  device_count: Int,
+  findings: Findings,
+  skipped: List<SkippedRow>,
+  failed: List<FailedFile>,
+}
 
 // Passes the report to `print` a line at a time, without line endings. It uses no port, so equal
 // reports give the same lines.
@@ -32,6 +40,11 @@ pub fn Report.write<E>(self, print: fn(Str) fails E) uses nothing {
   }
 
   claim if succeeds {
+    every row in @skipped { write_skipped(row, _) returned _ }
+  }
+
+  claim if succeeds { write_skipped.calls.size == @skipped.size }
+  claim if succeeds {
     every failure in @failed { write_failure(failure, _) returned _ }
   }
 
@@ -45,6 +58,8 @@ pub fn Report.write<E>(self, print: fn(Str) fails E) uses nothing {
   }
 
   for device in @findings.mismatches { write_finding("Front and rear disagree", [device], print) }
+
+  for row in @skipped { write_skipped(row, print) }
 
   for failure in @failed { write_failure(failure, print) }
 
@@ -74,6 +89,10 @@ fn write_finding<E>(heading: Str, involved: [Frozen<Device>], print: fn(Str) fai
   print("")
 }
 
+fn write_skipped<E>(row: SkippedRow, print: fn(Str) fails E) {
+  print(printf.replace_control_chars("Skipped: {row.file}: line {row.line}: {row.reason}"))
+}
+
 fn write_failure<E>(failure: FailedFile, print: fn(Str) fails E) {
   print(printf.replace_control_chars("Not audited: {failure.file}: {failure.reason}"))
 }
@@ -101,11 +120,17 @@ fn Report.summary(self) -> Text {
     @findings.overlaps.size.with_noun("overlap", "overlaps"),
     @findings.mismatches.size.with_noun("face mismatch", "face mismatches"),
   ].join(", ")
+  skips = if @skipped.is_empty() {
+    ""
+  } else {
+    " {@skipped.size.with_noun("row", "rows")} skipped."
+  }
+
   failures = if @failed.is_empty() {
     ""
   } else {
     " {@failed.size.with_noun("file", "files")} failed."
   }
 
-  "Audited {scope}: {counts}.{failures}"
+  "Audited {scope}: {counts}.{skips}{failures}"
 }

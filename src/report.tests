@@ -1,13 +1,14 @@
 import ./exports
 import ./samples { export }
 
-fn report_on(rows: [Str], failed: [FailedFile] = []) -> Text {
+fn report_on(rows: [Str], failed: [FailedFile] = [], skipped: [SkippedRow] = []) -> Text {
   var stock = inventory.Inventory.new(), text = ""
   stock.add(exports.Export("ams.csv", exports.parse(export(rows)).entries))
   report = Report {
     files_read: 1,
     device_count: stock.device_count(),
     findings: stock.findings(),
+    skipped,
     failed,
   }
 
@@ -52,4 +53,10 @@ test "an export can't add a line or an escape to the report" {
   rows = ["AMS,R1,\"A\nB\",1,1,front,half", "AMS,R\u{1b}[2J,\"A\nB\",1,1,front,half"]
   text = report_on(rows, [FailedFile { file: "a\nb", reason: "gone" }])
   expect text.lines().size == 6 and not text.contains("\u{1b}")
+}
+
+test "nor can the name of a file with a skipped row" {
+  text =
+    report_on([], skipped: [SkippedRow { file: "a\nb\u{1b}", line: 2, reason: "rack is blank" }])
+  expect text.lines()[0] == "Skipped: a\u{fffd}b\u{fffd}: line 2: rack is blank"
 }
