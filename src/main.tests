@@ -98,6 +98,32 @@ test "the report matches a plain model" (steps: Steps) with scenarios {
   })
 }
 
+type Typos = List<(u8, model.Typo)> where it.size <= 6
+
+test "so does a report that skips rows" (steps: Steps, typos: Typos) with scenarios {
+  rows = model.with_typos(model.rows_of(steps), typos)
+  scenarios.run(main, autostart: false, () => {
+    for file in model.File.all { write_file(file.name, model.file_text(rows, file)) }
+    ran = run_command("--skip-bad-rows b c a")
+    expect (ran.stdout, ran.exit_code) == model.expected(rows)
+
+    // The findings are those that the files give without the option, once those lines are emptied.
+    for file in model.File.all {
+      var lines = model.file_text(rows, file).lines().map(line => "{line}")
+      for at in 0..lines.size {
+        if ran.stdout.contains("Skipped: {file.name}: line {at + 1}: ") { lines[at] = "" }
+      }
+
+      write_file(file.name, lines.join("\n"))
+    }
+
+    emptied = run_command("b c a")
+    expect emptied.exit_code < 2
+    expect findings_in(emptied.stdout)
+      == findings_in(ran.stdout).filter(line => not line.starts_with("Skipped: "))
+  })
+}
+
 // Every file has a part in the same duplicate and the same rack, at the same unit, so only the
 // report's own sorting can decide their order.
 fn write_rival_exports() {
@@ -140,6 +166,33 @@ test "the report is the same whatever order the tasks run in" with scenarios {
     usual = run_command("a b c bad.csv gone.csv")
     ran = simulate(only: [], () => run_command("a b c bad.csv gone.csv"))
     expect ran.stdout == usual.stdout and ran.exit_code == 2
+  })
+}
+
+test "skipped rows are listed the same, in any order of tasks and for a file named twice"
+    with scenarios {
+  with_exports(() => {
+    for file in ["a", "b", "c"] {
+      write_file(file, export(["x", "AMS,R1,T,1,1,front,half", "y"]))
+    }
+
+    usual = run_command("--skip-bad-rows a b c bad.csv gone.csv")
+    expect usual.stdout.ends_with(" 7 rows skipped. 1 file failed.\n")
+    ran = simulate(only: [], () => run_command("--skip-bad-rows gone.csv c bad.csv b a c"))
+    expect ran.stdout == usual.stdout and ran.exit_code == 2
+  })
+}
+
+test "when the disk fails, a file either has its bad row listed or is named" with scenarios {
+  with_exports(() => {
+    ran = simulate(except: [:crash, :power_loss], () => run_command("--skip-bad-rows bad.csv"))
+    is_lost = ran.stderr.contains("rack-audit: the report is incomplete")
+    expect ran.exit_code == if is_lost { 3 } else { 2 }
+    if is_lost { return }
+
+    has_failed = ran.stdout.contains("Not audited: bad.csv: ")
+    expect ran.stdout.contains("Skipped: bad.csv: line 3: ") == not has_failed
+    expect ran.stdout.contains("Audited 1 device in 1 file: ") == not has_failed
   })
 }
 

@@ -12,7 +12,18 @@ type Position = Int where 1 <= it <= 5
 type Height = Int where 1 <= it <= 3
 
 // A zero-unit row is written with a height of 0, and with no position or 0.
-pub type Kind = mounted | zero_unit(has_position: Bool)
+pub type Kind = mounted | zero_unit(has_position: Bool) | bad(Typo)
+
+// What's typed in one of a bad row's cells.
+pub table Typo | column: Size | typed: Str | reason: Str {
+  site         | 0            | ""         | "site is blank"
+  rack         | 1            | " "        | "rack is blank"
+  position     | 3            | "U1"       | "position must be a whole number from 1 up"
+  height       | 4            | "0"        | "height must be a whole number from 1 up"
+  face         | 5            | "back"     | "face must be front or rear"
+  depth        | 6            | ""         | "depth must be full or half"
+  extra_cell   | 6            | "full,"    | "a row has a different number of cells than the header"
+}
 
 pub data Row {
   kind: Kind,  // The row's Step decides this.
@@ -32,6 +43,14 @@ pub type Step =
   | one(Row)
   | both_faces(Row, rear_position: Position?)
   | zero_unit(Row, has_position: Bool)
+
+// Spoils some of the rows. Each pair is the index of one, which wraps around, and its typo.
+pub fn with_typos(rows: [Row], typos: [(u8, Typo)]) -> List<Row> {
+  var spoiled = copy rows
+  if rows.is_empty() { return spoiled }
+  for (at, typo) in typos { spoiled[Int(at) % rows.size].kind = :bad(typo) }
+  spoiled
+}
 
 pub fn rows_of(steps: [Step]) -> List<Row> {
   var rows = List<Row>()
@@ -54,11 +73,14 @@ pub fn file_text(rows: [Row], file: File) -> Text {
   lines = rows.filter(row => row.file == file).map(row => {
     tag = row.tag?.name else row.placeholder?.text else ""
     size = match row.kind {
-      :mounted => "{row.position},{row.height}"
+      :mounted | :bad(_) => "{row.position},{row.height}"
       :zero_unit(has_position) => if has_position { "0,0" } else { ",0" }
     }
 
-    "{row.site},{row.rack},{tag},{size},{row.face},{row.depth}"
+    var cells =
+      "{row.site},{row.rack},{tag},{size},{row.face},{row.depth}".split(',').map(cell => "{cell}")
+    if row.kind is :bad(typo) { cells[typo.column] = typo.typed }
+    cells.join(",")
   })
 
   export(lines.map(line => line[..]))
@@ -95,6 +117,7 @@ fn can_join(front: Row, rear: Row, must_agree: Bool) -> Bool {
 fn devices_of(rows: [Row]) -> List<List<Line>> {
   var found = List<List<Line>>()
   for i, row in rows {
+    if row.kind is :bad(_) { continue }
     found.push([Line { number: 2 + rows[..i].count(other => other.file == row.file), row }])
   }
 
@@ -134,7 +157,7 @@ fn finding(heading: Str, lines: [Line]) -> Text {
   text + "\n"
 }
 
-// Returns the report on all three files, and the exit code.
+// Returns the report on all three files, and the exit code. Any bad rows are skipped.
 pub fn expected(rows: [Row]) -> (Text, Int) {
   all = devices_of(rows)
   var duplicates = List<Text>(), overlaps = List<Text>(), mismatches = List<Text>()
@@ -157,10 +180,23 @@ pub fn expected(rows: [Row]) -> (Text, Int) {
     }
   }
 
+  var skipped = List<Text>()
+  for file in File.all {
+    for i, row in rows.filter(row => row.file == file) {
+      if row.kind is :bad(typo) {
+        skipped.push("Skipped: {file}: line {i + 2}: {typo.reason}\n")
+      }
+    }
+  }
+
   findings = (duplicates + overlaps + mismatches).join("")
   summary = "Audited {all.size.with_noun("device", "devices")} in 3 files: "
     + "{duplicates.size.with_noun("duplicate tag", "duplicate tags")}, "
     + "{overlaps.size.with_noun("overlap", "overlaps")}, "
-    + "{mismatches.size.with_noun("face mismatch", "face mismatches")}.\n"
-  (findings + summary, if findings.is_empty() { 0 } else { 1 })
+    + "{mismatches.size.with_noun("face mismatch", "face mismatches")}."
+  if skipped.is_empty() {
+    return ("{findings}{summary}\n", if findings.is_empty() { 0 } else { 1 })
+  }
+
+  ("{findings}{skipped.join("")}{summary} {skipped.size.with_noun("row", "rows")} skipped.\n", 2)
 }

@@ -1,7 +1,8 @@
 #!/usr/bin/env python3
 # Compares the whole report on a large, untidy estate with one that's worked out here from NOTES.md.
 # The model in src/ only sees a few tidy rows. This has a tag on over a thousand devices, racks with
-# hundreds of devices from many files, and more failed files than are read at once.
+# hundreds of devices from many files, and more failed files than are read at once. It's audited
+# with and without --skip-bad-rows.
 import csv
 import itertools
 import os
@@ -14,6 +15,13 @@ Row = namedtuple("Row", ["file", "line", *COLUMNS])
 PLACEHOLDERS = ["N/A", "NA", "none", "null", "unknown", "TBD", "-", "?"]
 CUT_SHORT = "cut,short\n"
 DITTO_MARKS = 'a,b,c,",e,f,g,h\n' * 2
+TYPOS = [
+    ({"site": ""}, "site is blank"),
+    ({"rack": ""}, "rack is blank"),
+    ({"position": "U3"}, "position must be a whole number from 1 up"),
+    ({"position": 3, "height": 0}, "height must be a whole number from 1 up"),
+    ({"position": 3, "height": 1, "face": "back"}, "face must be front or rear"),
+]
 rng = random.Random(5)
 
 
@@ -46,9 +54,9 @@ def random_rows(is_long):
     return rows
 
 
-# Returns the rows with their places, and the line that follows them.
-def write_export(file, rows, ending):
-    columns, placed, line = rng.sample(COLUMNS, len(COLUMNS)), [], 2
+# Returns the good rows with their places, the bad ones with their reasons, and the next line.
+def write_export(file, rows, typo_rate, ending):
+    columns, placed, bad, line = rng.sample(COLUMNS, len(COLUMNS)), [], [], 2
     with open(file, "w", encoding="utf-8", newline="") as export:
         out = csv.writer(export, lineterminator=rng.choice(["\n", "\r\n"]))
         out.writerow(columns)
@@ -57,11 +65,16 @@ def write_export(file, rows, ending):
                 out.writerow([" "] * rng.randrange(10))
                 line += 1
             cells = {**row, "asset_tag": row["asset_tag"] or rng.choice(["", *PLACEHOLDERS])}
+            if rng.random() < typo_rate:
+                typo, reason = rng.choice(TYPOS)
+                cells.update(typo)
+                bad.append((file, line, reason))
+            else:
+                placed.append(Row(file, line, **row))
             out.writerow(f"{cells[column]}{' ' * rng.randrange(2)}" for column in columns)
-            placed.append(Row(file, line, **row))
             line += 1 + row["notes"].count("\n")
         export.write(ending)
-    return placed, line
+    return placed, bad, line
 
 
 def rack(row):
@@ -95,6 +108,10 @@ def join(rows):
         yield from ((row,) for row in left)
 
 
+def lowest_unit(device):
+    return min(row.position or 0 for row in device)
+
+
 def space(device):
     faces = ["front", "rear"] if device[0].depth == "full" else [device[0].face]
     return {(unit, face) for row in device for unit in units(row) for face in faces}
@@ -112,46 +129,63 @@ def finding(heading, *devices):
     yield ""
 
 
-files, rows, failures = [f"{n}.csv" for n in range(200)], [], []
+def report(rows, skipped, failures):
+    devices = sorted(join(rows), key=lambda d: (rack(d[0]), lowest_unit(d), d[0][:2]))
+    tags = grouped(devices, lambda device: device[0].asset_tag.lower())
+    duplicates = [tags[tag] for tag in sorted(tags) if tag and len(tags[tag]) > 1]
+    overlaps = [
+        (a, b)
+        for in_rack in grouped(devices, lambda device: rack(device[0])).values()
+        for (a, used), (b, wanted) in itertools.combinations([(d, space(d)) for d in in_rack], 2)
+        if used & wanted
+    ]
+    mismatches = [device for device in devices if units(device[0]) != units(device[-1])]
+    assert max(map(len, duplicates)) > 1000 and len(overlaps) > 10_000 and len(mismatches) > 500
+
+    skips = f" {len(skipped):,} rows skipped." if skipped else ""
+    return [
+        *(line for d in duplicates for line in finding(f"Duplicate tag {d[0][0].asset_tag}", *d)),
+        *(line for pair in overlaps for line in finding("Overlapping devices", *pair)),
+        *(line for device in mismatches for line in finding("Front and rear disagree", device)),
+        *(f"Skipped: {file}: line {line}: {reason}" for file, line, reason in sorted(skipped)),
+        *(f"Not audited: {file}: line {line}: {reason}" for file, line, reason in sorted(failures)),
+        f"Audited {len(devices):,} devices in {len(files) - len(failures)} files: "
+        f"{len(duplicates):,} duplicate tags, {len(overlaps):,} overlaps, "
+        f"{len(mismatches):,} face mismatches.{skips} {len(failures)} files failed.",
+    ]
+
+
+def check(options, expected):
+    for _ in range(3):
+        rng.shuffle(files)
+        command = [os.environ["PROGRAM"], *options, *files]
+        audit = subprocess.run(command, capture_output=True, encoding="utf-8", timeout=120)
+        assert audit.returncode == 2, audit.stderr
+        lines = itertools.zip_longest(audit.stdout.splitlines(), expected)
+        for number, (got, wanted) in enumerate(lines):
+            assert got == wanted, f"line {number + 1} of the report is {got!r}, and not {wanted!r}"
+
+
+files = [f"{n}.csv" for n in range(200)]
+tidy_rows, first_problems = [], []  # without the option
+rows, skipped, unclear = [], [], []  # with it
 for n, file in enumerate(files):
     ending = {1: CUT_SHORT, 4: DITTO_MARKS}.get(n % 6, "")
-    placed, end = write_export(file, random_rows(n == 0), ending)
-    if ending == CUT_SHORT:
-        reason = "a row has a different number of cells than the header"
-        failures.append((file, f"line {end}: {reason}"))
-    elif ending == DITTO_MARKS:
+    typo_rate = 0.2 if ending and n % 4 < 2 else 0
+    placed, bad, end = write_export(file, random_rows(n == 0), typo_rate, ending)
+    if ending == DITTO_MARKS:
         reason = f"the row runs on to line {end + 1}, so a stray quote may be hiding rows"
-        failures.append((file, f"line {end}: {reason}"))
+        unclear.append((file, end, reason))
+        first_problems.append(min([*bad, unclear[-1]]))
+        continue
+    if ending == CUT_SHORT:
+        bad.append((file, end, "a row has a different number of cells than the header"))
+        first_problems.append(bad[0])
     else:
-        rows += placed
+        tidy_rows += placed
+    rows += placed
+    skipped += bad
 
-devices = sorted(join(rows), key=lambda d: (rack(d[0]), min(r.position or 0 for r in d), d[0][:2]))
-tags = grouped(devices, lambda device: device[0].asset_tag.lower())
-duplicates = [tags[tag] for tag in sorted(tags) if tag and len(tags[tag]) > 1]
-overlaps = [
-    (a, b)
-    for in_rack in grouped(devices, lambda device: rack(device[0])).values()
-    for (a, used), (b, wanted) in itertools.combinations([(d, space(d)) for d in in_rack], 2)
-    if used & wanted
-]
-mismatches = [device for device in devices if units(device[0]) != units(device[-1])]
-assert max(map(len, duplicates)) > 1000 and len(overlaps) > 10_000 and len(mismatches) > 500
-
-expected = [
-    *(line for d in duplicates for line in finding(f"Duplicate tag {d[0][0].asset_tag}", *d)),
-    *(line for pair in overlaps for line in finding("Overlapping devices", *pair)),
-    *(line for device in mismatches for line in finding("Front and rear disagree", device)),
-    *(f"Not audited: {file}: {reason}" for file, reason in sorted(failures)),
-    f"Audited {len(devices):,} devices in {len(files) - len(failures)} files: "
-    f"{len(duplicates):,} duplicate tags, {len(overlaps):,} overlaps, "
-    f"{len(mismatches):,} face mismatches. {len(failures)} files failed.",
-]
-
-for _ in range(3):
-    rng.shuffle(files)
-    command = [os.environ["PROGRAM"], *files]
-    audit = subprocess.run(command, capture_output=True, encoding="utf-8", timeout=120)
-    assert audit.returncode == 2, audit.stderr
-    lines = itertools.zip_longest(audit.stdout.splitlines(), expected)
-    for number, (got, wanted) in enumerate(lines):
-        assert got == wanted, f"line {number + 1} of the report is {got!r}, and not {wanted!r}"
+assert len(first_problems) > 64 and len(skipped) > 100
+check([], report(tidy_rows, [], first_problems))
+check(["--skip-bad-rows"], report(rows, skipped, unclear))

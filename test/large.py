@@ -39,3 +39,13 @@ with open("strips.csv", "w") as export:
 command = [os.environ["PROGRAM"], "strips.csv"]
 audit = subprocess.run(command, capture_output=True, text=True, timeout=30)
 assert audit.returncode == 0 and audit.stdout.startswith("Audited 300,000 devices in 1 file"), audit
+
+# There's no limit on how many rows are skipped, and each file that has some is logged.
+for site in range(sites):
+    with open(f"{site}.csv", "w") as export:
+        export.write(f"{rows[0]}\n" + "Total: 9\n" * 5000)
+command = [os.environ["PROGRAM"], "--skip-bad-rows", *(f"{site}.csv" for site in range(sites))]
+audit = subprocess.run(command, capture_output=True, text=True, timeout=120)
+assert audit.returncode == 2 and audit.stderr.count(" rows=5000\n") == sites, audit.stderr
+assert audit.stdout.count("Skipped: ") == sites * 5000
+assert audit.stdout.endswith(f" {sites * 5000:,} rows skipped.\n")
