@@ -111,7 +111,8 @@ NOTES.md has the finer rules.
 **Proved, from a file's parsed rows to its devices:**
 - Each row is in exactly one device, and no device has a row that the file doesn't.
 - Two rows are one device only if they're a full-depth front and a full-depth rear with the same
-  site, rack and tag. With no tag, they also have to take the same units.
+  site, rack and tag. With no tag, they also have to take the same units. A zero-unit row is never
+  joined.
 - Two such rows are never both left single, and if neither has another partner, they're one device.
   If they take the same units, at least one of them is in a device whose faces agree.
 
@@ -121,20 +122,25 @@ NOTES.md has the finer rules.
 - A tag that's on several devices is listed once, with each of those devices once and no others. No
   other tag is listed.
 - Each device whose front and rear differ in position or height is listed once, and no other is.
+- Zero-unit gear is never in an overlap or a mismatch.
 - The same files give the same findings in the same order, and the same count of devices, whatever
   order they arrive in.
 
 **Proved, around those:**
 - A name on the command line is left out only if it repeats another, or looked like the same file as
   one that's kept. No two names that are kept looked like the same file.
-- A file's task that ends normally has either sent the devices of all the rows parsed from the file's
-  whole text, or sent nothing and returned a failure with the file's name. It does that only if the
-  file couldn't be identified, read or parsed. Failed files are listed in order of name.
+- If a file parses, each row whose values were looked at is either read or skipped, and not both.
+  Without `--skip-bad-rows`, none is skipped.
+- A file's task that ends normally has either sent the devices of all the rows read from the file's
+  whole text and returned the skipped rows, or sent nothing and returned just a failure with the
+  file's name. It does that only if the file couldn't be identified, read or parsed. Each skipped
+  row that's returned is in the report. Failed files are listed in order of name.
 - Unless writing fails, each finding goes to the code that words it, with every row of its devices,
-  and so does each failed file. That code can't use the clock, or anything else outside the report.
+  and so does each skipped row and failed file. That code can't use the clock, or anything else
+  outside the report.
 - A valid command line leads to an audit. If the program then runs to its end, it exits with 3 if
-  writing failed. Otherwise it exits with 2 if the report has a failed file, and else with 0 exactly
-  when it has no findings.
+  writing failed. Otherwise it exits with 2 if the report has a skipped row or a failed file, and
+  else with 0 exactly when it has no findings.
 
 **Checked on every run,** which stops with a panic if one is false:
 - A file's rows are on rising lines, and no file reaches the checks twice. The proofs about overlaps,
@@ -142,9 +148,14 @@ NOTES.md has the finer rules.
 - The files that reached the checks and those that failed add up to the files that were to be read.
 
 **Only tested:**
-- Reading the CSV into rows, with the right line for each, and comparing names.
+- Reading the CSV into rows, with the right line for each, and comparing names. That includes which
+  rows are blank, zero-unit or bad, and which problems fail a file even with `--skip-bad-rows`.
 - That stray quotes below the header hide no row, if every line has as many commas as the header.
   One test puts two quotes at every pair of places in small exports, and another draws more of them.
+  Both run with and without skipping.
+- That skipping rows gives the findings that emptying their lines would, and that skipped rows are
+  listed once each, in order.
+- That zero-unit gear leaves the other devices' overlaps and mismatches as they were.
 - That a placeholder is read just as a blank tag is.
 - Which front gets which rear, when a rack has several of them with one tag.
 - That two names look like the same file just when they are. One test changes a file before each of

@@ -41,6 +41,12 @@ pub fn run(named: [cli.File], skip_bad_rows: Bool) -> Report {
     given == named and result.files_read + result.failed.size == files.size
   }
 
+  // Rows are skipped only on request, and the report has each one that a file's task skipped.
+  claim before submit(_, skips) { skips == skip_bad_rows }
+  claim every submit(_, _) returned outcome {
+    every row in outcome.skipped() { result.skipped.has(row) }
+  }
+
   // Failed files are in order of name, whichever failed first.
   claim result.failed.strictly_sorted((a, b) => a.file < b.file)
 
@@ -97,6 +103,11 @@ fn submit(source: Source, skip_bad_rows: Bool) -> Outcome {
     failure.file == source.file.text() and mailbox.call never called and load failed _
   }
 
+  // The rows that were skipped are handed back, and only if the rest of the file is audited.
+  claim if result is :audited(skipped) {
+    any load(_, skips) returned loaded { skips == skip_bad_rows and skipped == loaded.skipped }
+  }
+
   claim before mailbox.call<Export, ()>(_, export, _) {
     last load returned loaded and export == loaded.export
   }
@@ -122,6 +133,12 @@ fn submit(source: Source, skip_bad_rows: Bool) -> Outcome {
 data Loaded { export: Export, skipped: List<SkippedRow> }
 
 fn Loaded.new(file: Str, rows: exports.Rows) -> Loaded {
+  claim result.export == Export(file, rows.entries)
+  claim result.skipped.size == rows.skipped.size
+  claim every i, row in result.skipped {
+    row.file == file and row.line == rows.skipped[i].line and row.reason == rows.skipped[i].reason
+  }
+
   Loaded {
     export: Export(file, rows.entries),
     skipped: rows.skipped.map(row => SkippedRow { file, line: row.line, reason: row.reason }),

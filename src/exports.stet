@@ -29,6 +29,21 @@ pub data Rows { entries: List<Entry>, skipped: List<InvalidExport> }
 
 // Fails at the first line that's wrong and can't be skipped.
 pub fn parse(text: Str, skip_bad_rows: Bool = false) -> Rows {
+  claim if succeeds and not skip_bad_rows { result.skipped.is_empty() }
+
+  // No row that was looked at is lost: it's an entry, or it's skipped, and not both.
+  claim if succeeds {
+    every read_entry(_) returned entry { result.entries.has(entry) }
+  }
+
+  claim if succeeds {
+    every read_entry(_) failed problem { result.skipped.has(problem) }
+  }
+
+  claim if succeeds {
+    result.entries.size + result.skipped.size == read_entry.calls.size
+  }
+
   read_rows(text, skip_bad_rows) catch csv.ParseError(problem) {
     fail InvalidExport { line: problem.line, reason: "{problem.kind.message()}" }
   }

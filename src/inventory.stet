@@ -84,7 +84,15 @@ pub fn Inventory.findings(self) -> Findings {
   claim are_the_mismatches(result.mismatches, @added)
   claim are_in_order(result)
 
+  // Zero-unit gear is never blamed for an overlap or a mismatch.
+  claim every overlap in result.overlaps { is_mounted(overlap.lower) and is_mounted(overlap.upper) }
+  claim every device in result.mismatches { is_mounted(device) }
+
   Findings { duplicates: @duplicates(), overlaps: @overlaps(), mismatches: @mismatches() }
+}
+
+spec fn is_mounted(device: Device) -> Bool {
+  device.entry.mount is not none and if device.rear is some(rear) { rear.mount is not none }
 }
 
 // A tag is listed once if it's on several devices, and otherwise not at all. Its finding has each
