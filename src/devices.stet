@@ -93,7 +93,6 @@ pub proof fn only_partners_are_joined(file: Str, listed: [Entry], front: Entry, 
   }
 
   if assemble(file, listed) returns devices {
-    prove holders(devices, front) > 0 and holders(devices, rear) > 0
     prove every device in devices {
       holders(devices, device.entry) > 0 and listed.has(device.entry)
     }

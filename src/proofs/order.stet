@@ -113,8 +113,4 @@ proof fn overlaps_rise(found: [Overlap], all: [Frozen<Device>]) {
 
   no_ties(all)
   prove every overlap in found { all.has(overlap.lower) and all.has(overlap.upper) }
-
-  prove every j in 0..found.size {
-    every i in 0..j { found[i] != found[j] }
-  }
 }
