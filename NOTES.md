@@ -1,7 +1,10 @@
 # Notes
 
 ## Open questions
-None.
+- Should a blank row of several lines fail its file if it has the wrong number of cells? Today it
+  passes in silence, as any blank row does, with or without `--skip-bad-rows`. That can hide one
+  kind of bad row, though never a device: if `asset_tag` is the last column, the lines `,,,,,,"` and
+  `N/A",,,,,,` read as one blank row with a placeholder tag. Rules 8 and 9 disagree about it.
 
 ## Rules that must always hold
 1. I'm told of every two devices in a rack that need the same unit on the same face, once. A
