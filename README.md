@@ -111,10 +111,10 @@ NOTES.md has the finer rules.
 **Proved, from a file's parsed rows to its devices:**
 - Each row is in exactly one device, and no device has a row that the file doesn't.
 - Two rows are one device only if they're a full-depth front and a full-depth rear with the same
-  site, rack and tag. With no tag, they also have to take the same units. A zero-unit row is never
-  joined.
+  site, rack and tag. With no tag, they also have to take the same units.
 - Two such rows are never both left single, and if neither has another partner, they're one device.
   If they take the same units, at least one of them is in a device whose faces agree.
+- A zero-unit row is never joined to another.
 
 **Proved, from the files that reach the checks to the findings:**
 - Each two devices in one rack that need the same unit on the same face are one overlap, listed

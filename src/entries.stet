@@ -40,7 +40,12 @@ pub data Entry {
   mount: Mount?,  // Zero-unit gear, such as a power strip, has none.
 }
 
-pub fn Entry.span(self) -> Span? { @mount?.span }
+pub fn Entry.span(self) -> Span? {
+  // The claims about faces that agree or differ all compare these.
+  claim if @mount is some(mount) { result == mount.span } else { result is none }
+
+  @mount?.span
+}
 
 pub fn Entry.is_full_depth(self, face: Face) -> Bool {
   @mount is some(mount) and mount.depth == :full and mount.face == face
