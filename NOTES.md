@@ -1,10 +1,12 @@
 # Notes
 
 ## Open questions
-- Should a blank row of several lines fail its file if it has the wrong number of cells? Today it
-  passes in silence, as any blank row does, with or without `--skip-bad-rows`. That can hide one
-  kind of bad row, though never a device: if `asset_tag` is the last column, the lines `,,,,,,"` and
-  `N/A",,,,,,` read as one blank row with a placeholder tag. Rules 8 and 9 disagree about it.
+- With `--site`, should a tag that's on one device there and one elsewhere be shown? The ticket has
+  no such case. Today it is, with the other site's lines too, since rule 3 asks for every place and
+  the crew may have the wrong label. So it's in both sites' reports.
+- With `--site`, should a skipped row that names another site be left out? Today every skipped row
+  and failed file is listed, and exits with 2, as rules 7 and 10 ask. A bad row's site can't be
+  trusted. So one site's bad row shows in each site's report, if its file is among those named.
 
 ## Rules that must always hold
 1. I'm told of every two devices in a rack that need the same unit on the same face, once. A
@@ -26,6 +28,9 @@
 11. With `--skip-bad-rows`, the findings are just those that I'd get without it if I emptied the
     skipped rows' lines.
 12. Zero-unit gear never adds or removes an overlap or a mismatch.
+13. With `--site`, I'm told of every overlap and mismatch at that site, and of none elsewhere. Rules
+    1 and 4 then cover just that site, and rule 3 covers each tag that's on a device there.
+14. A site with no devices never looks clean.
 
 ## Other rules
 - The export format is the one in README.md. Positions and heights are whole units, so a half-unit
@@ -36,6 +41,9 @@
 - Sites, racks, tags, headings, faces and depths are compared without regard to case or to spaces
   at either end, even zero-width ones. An accented letter may be typed as one character or two.
   Nothing else is evened out, so R1 and R01 are two racks.
+- `--site NAME` is compared in the same way. A NAME that's only such spaces is blank. A second
+  `--site` is refused even if it names the same site, though `--skip-bad-rows` may be repeated.
+- A site has no devices if all of its rows are skipped or in failed files. Zero-unit gear counts.
 - A blank tag means "no tag", and so do the placeholders `N/A`, `NA`, `none`, `null`, `unknown`,
   `TBD`, `-` and `?`. They're compared as tags are, and have to be the whole cell.
 - A front and a rear in different racks are two devices, so their tag is a duplicate.
@@ -54,7 +62,9 @@
   then its headings or values. A line ends at LF or CR LF, so a lone CR in quotes doesn't end one.
 - A header that repeats one of the seven columns fails its file. Other headings may repeat.
 - A row whose cells are all blank passes in silence, however many it has, even above the header.
-  Below the header, so does one that's blank but for a placeholder in the tag's column.
+  Below the header, so does one that's blank but for a placeholder in the tag's column. But
+  below the header, a blank row of several lines fails its file if it has the wrong number of cells,
+  even with `--skip-bad-rows`.
 - A file that's named twice, by any path, is audited once, under the name that sorts first.
   That's decided as the audit starts. A file fails if it can't be looked at then, or keeps changing.
 - Up to 64 files are read at a time. If `ulimit -n` leaves no room for that many, some may fail,
@@ -65,4 +75,4 @@
   then skipped rows by file and line, and then failed files by name. Names sort as text, so R10
   comes before R2. The order of the arguments doesn't matter. The log, unlike the report, is in the
   order that things happened.
-- Control characters from an export or a file's name are shown as U+FFFD in the report.
+- Control characters from an export, a file's name or `--site` are shown as U+FFFD in the report.
