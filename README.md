@@ -99,7 +99,8 @@ file counts as audited even if all of its rows are skipped.
 Some problems leave it unclear where the rows are, and still fail the whole file:
 - It can't be read, isn't UTF-8, or has a bad header.
 - A quote is misplaced or never closed, or a lone CR is outside quotes.
-- A row of several lines has the wrong number of cells, or the commas for two rows.
+- A row of several lines has the wrong number of cells, or the commas for two rows. Below the
+  header, that goes for a blank row too.
 
 The "Not audited" line gives the first of these, and none of that file's rows is audited or listed
 as skipped.

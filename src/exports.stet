@@ -58,8 +58,10 @@ type Sheet { rows: csv.Reader, width: Size, places: List<Size> }
 fn read_rows(text: Str, skip_bad_rows: Bool) -> Rows {
   var sheet = read_header(text), found = Rows { entries: [], skipped: [] }
   tag_place = sheet.places[Int(Column.asset_tag)]
-  while next_row(edit sheet.rows, tag_place) {
+  while sheet.rows.next() {
     check_not_run_together(sheet.rows, sheet.width)
+    if is_blank(sheet.rows, tag_place) { continue }
+
     entry = read_entry(sheet) catch problem {
       if not skip_bad_rows { fail problem }
       found.skipped.push(problem)
@@ -75,7 +77,12 @@ fn read_rows(text: Str, skip_bad_rows: Bool) -> Rows {
 // This doesn't use `csv.named_reader`, which refuses a blank row unless it's as wide as the header.
 fn read_header(text: Str) -> Sheet {
   var rows = csv.reader(text, ',')
-  if next_row(edit rows, tag_place: none) { check_not_run_together(rows, rows.row.size) }
+  while rows.next() {
+    if is_blank(rows, tag_place: none) { continue }
+    check_not_run_together(rows, rows.row.size)
+    break
+  }
+
   headings = rows.row.map(heading => unicode.name_key(trim(heading)))
   if Column.all.any(column => headings.count(heading => heading == column.name) > 1) {
     fail csv.ParseError { line: rows.line, kind: :duplicate_column }
@@ -89,18 +96,16 @@ fn read_header(text: Str) -> Sheet {
   Sheet { rows, width: headings.size, places }
 }
 
-// Skips blank rows, which a spreadsheet saves as lines of commas. A placeholder for the tag leaves
-// a row blank, but no cell is the tag until the header has been read.
-fn next_row(edit rows: csv.Reader, tag_place: Size?) -> Bool {
-  while rows.next() {
-    for place, value in rows.row {
-      written = trim(value)
-      is_blank = if place == tag_place { read_tag(written) is none } else { written.is_empty() }
-      if not is_blank { return true }
-    }
+// A spreadsheet saves blank rows as lines of commas. A placeholder for the tag leaves a row blank,
+// but no cell is the tag until the header has been read.
+fn is_blank(rows: csv.Reader, tag_place: Size?) -> Bool {
+  for place, value in rows.row {
+    written = trim(value)
+    is_empty = if place == tag_place { read_tag(written) is none } else { written.is_empty() }
+    if not is_empty { return false }
   }
 
-  false
+  true
 }
 
 fn read_entry(sheet: Sheet) -> Entry {

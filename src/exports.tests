@@ -316,8 +316,23 @@ test "a bad row is skipped for the reason that would fail its file" {
 }
 
 test "a blank row isn't listed as skipped" {
-  blank = each("", " ", ",,", ",,,,,,", ",,N/A", ",,,,,,,,,", "\"\n\"")
+  blank = each("", " ", ",,", ",,,,,,", ",,N/A", ",,,,,,,,,", "\"\n\",,,,,,", "\"\r\"")
   expect when_skipping(export([good_row, blank])) == "read [2]"
+}
+
+test "below the header, a blank row of several lines needs the header's number of cells" {
+  first_cells = each("\"\n\"", "\" \r\n\n\"", ",,\"\nN/A\"")
+  blank = first_cells + ",".repeat(each(0..=12))
+  text = "{blank.replace("N/A", "")}\n{export([good_row])}"
+  expect entries_in(text).size == 1
+
+  if blank.count(",") == 6 {
+    expect when_skipping(export([good_row, blank])) == "read [2]"
+    expect row_refusal(blank) == "accepted"
+  } else {
+    expect row_refusal(blank) == "3: a row has a different number of cells than the header"
+    expect when_skipping(export([good_row, blank])) == row_refusal(blank)
+  }
 }
 
 test "a bad row of several lines is skipped by its first line" {

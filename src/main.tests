@@ -500,6 +500,22 @@ test "a file whose rows are unclear still fails, and has no skipped rows" with s
   })
 }
 
+test "a blank row of several lines fails its file if it has the wrong number of cells"
+    with scenarios {
+  with_exports(() => {
+    header = "site,rack,position,height,face,depth,asset_tag\n"
+    write_file("a.csv", "{header}AMS,R1,1,1,front,full,A-1\n,,,,,,\"\nN/A\",,,,,,\n")
+    write_file("b.csv", "{header},,,,,,\"\n\"\n,,\nFRA,R1,1,1,front,full,F-1\n")
+    ran = run_command(each("--skip-bad-rows a.csv b.csv", "a.csv b.csv"))
+    expect ran.stdout == """
+      Not audited: a.csv: line 3: a row has a different number of cells than the header
+      Audited 1 device in 1 file: {nothing_found} 1 file failed.
+
+      """
+    expect ran.exit_code == 2
+  })
+}
+
 test "with no bad row, the option changes nothing" with scenarios {
   with_exports(() => {
     write_file("ams.csv", export(["AMS,R1,A-1,1,1,front,full", ",,N/A", "", "AMS,R1,P-1,,0,,"]))
