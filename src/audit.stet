@@ -30,10 +30,10 @@ fn Outcome.failure(self) -> FailedFile? {
 
 pub fn run(named: [cli.File], skip_bad_rows: Bool) -> Report {
   // The report has what was found in the inventory that counted its files.
-  claim any Inventory.findings(stock) returned found {
+  claim any Inventory.findings(stock, _) returned found {
     result.findings == found
       and result.files_read == stock.file_count()
-      and result.device_count == stock.device_count()
+      and result.device_count == stock.device_count(:all_sites)
   }
 
   // Each file is counted as read or listed as failed. That's checked below, on every run.
@@ -72,8 +72,8 @@ pub fn run(named: [cli.File], skip_bad_rows: Bool) -> Report {
 
     Report {
       files_read: stock.file_count(),
-      device_count: stock.device_count(),
-      findings: stock.findings(),
+      device_count: stock.device_count(:all_sites),
+      findings: stock.findings(:all_sites),
       skipped: outcomes.flat_map(outcome => outcome.skipped()),
       failed,
     }

@@ -29,6 +29,13 @@ pub type Name { pub readonly written: Text, pub readonly key: Text }
 
 pub fn Name.new(written: Str) -> Name { Name { written, key: unicode.name_key(written) } }
 
+// The sites that a report is about.
+pub type Scope = all_sites | site(Name)
+
+pub fn Scope.includes(self, site_key: Str) -> Bool {
+  if self is :site(name) { name.key == site_key } else { true }
+}
+
 // The space that a row takes in its rack.
 pub data Mount { span: Span, face: Face, depth: Depth }
 

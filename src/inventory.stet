@@ -1,6 +1,6 @@
 // Indexes the devices of every site, and works out what's wrong with them.
 import ./devices { Device }
-import ./entries { RackId }
+import ./entries { Name, RackId, Scope }
 import ./exports { Export }
 import ./overlaps
 
@@ -26,6 +26,13 @@ spec fn place_of(device: Device) -> (Text, Int) { (device.file, device.entry.lin
 
 spec fn with_tag(all: [Frozen<Device>], key: Text) -> [Frozen<Device>] {
   all.filter(device => device.entry.tag is some(tag) and tag.key == key)
+}
+
+spec fn is_within(device: Device, scope: Scope) -> Bool {
+  match scope {
+    :all_sites => true
+    :site(name) => device.entry.site.key == name.key
+  }
 }
 
 pub fn Inventory.new() -> Inventory {
@@ -58,10 +65,10 @@ fn Inventory.add_device(edit self, device: Frozen<Device>) {
 
 pub fn Inventory.file_count(self) -> Int { @files.size }
 
-pub fn Inventory.device_count(self) -> Int {
-  claim result == @added.size
+pub fn Inventory.device_count(self, scope: Scope) -> Int {
+  claim result == @added.count(device => is_within(device, scope))
 
-  @by_rack.map((_, rack) => rack.size).sum()
+  @by_rack.map((id, rack) => if scope.includes(id.site) { rack.size } else { 0 }).sum()
 }
 
 // Each of these lists is sorted, so the order in which devices were added doesn't show.
@@ -78,41 +85,63 @@ pub fn Findings.is_empty(self) -> Bool {
   @duplicates.is_empty() and @overlaps.is_empty() and @mismatches.is_empty()
 }
 
-pub fn Inventory.findings(self) -> Findings {
-  claim are_the_duplicates(result.duplicates, @added)
-  claim are_the_overlaps(result.overlaps, @added)
-  claim are_the_mismatches(result.mismatches, @added)
+pub fn Inventory.findings(self, scope: Scope) -> Findings {
+  claim are_the_duplicates(result.duplicates, @added, scope)
+  claim are_the_overlaps(result.overlaps, @added, scope)
+  claim are_the_mismatches(result.mismatches, @added, scope)
   claim are_in_order(result)
 
   // Zero-unit gear is never blamed for an overlap or a mismatch.
   claim every overlap in result.overlaps { is_mounted(overlap.lower) and is_mounted(overlap.upper) }
   claim every device in result.mismatches { is_mounted(device) }
 
-  Findings { duplicates: @duplicates(), overlaps: @overlaps(), mismatches: @mismatches() }
+  // A site's crew is never sent to an overlap or a mismatch at another site.
+  claim if scope is :site(name) {
+    (every overlap in result.overlaps { is_at(overlap.lower, name) and is_at(overlap.upper, name) })
+      and every device in result.mismatches { is_at(device, name) }
+  }
+
+  Findings {
+    duplicates: @duplicates(scope),
+    overlaps: @overlaps(scope),
+    mismatches: @mismatches(scope),
+  }
 }
 
 spec fn is_mounted(device: Device) -> Bool {
   device.entry.mount is not none and if device.rear is some(rear) { rear.mount is not none }
 }
 
-// A tag is listed once if it's on several devices, and otherwise not at all. Its finding has each
-// of those devices once, and no others.
-spec fn are_the_duplicates(found: [Duplicate], all: [Frozen<Device>]) -> Bool {
+spec fn is_at(device: Device, site: Name) -> Bool {
+  device.entry.site.key == site.key and if device.rear is some(rear) { rear.site.key == site.key }
+}
+
+// A tag is listed once if it's on several devices and one of them is in scope, and otherwise not at
+// all. Its finding has each of those devices once, at whatever site, and no others.
+spec fn are_the_duplicates(found: [Duplicate], all: [Frozen<Device>], scope: Scope) -> Bool {
   (every key: Text {
     found.count(duplicate => duplicate.tag_key == key)
-      == if with_tag(all, key).size > 1 { 1 } else { 0 }
+      == if is_duplicate(with_tag(all, key), scope) { 1 } else { 0 }
   })
     and every duplicate in found {
       is_permutation(duplicate.devices, with_tag(all, duplicate.tag_key))
     }
 }
 
-// Each two devices that conflict are listed once, and nothing else is.
-spec fn are_the_overlaps(found: [Overlap], all: [Frozen<Device>]) -> Bool {
+spec fn is_duplicate(tagged: [Frozen<Device>], scope: Scope) -> Bool {
+  tagged.size > 1 and any device in tagged { is_within(device, scope) }
+}
+
+// Each two devices in scope that conflict are listed once, and nothing else is.
+spec fn are_the_overlaps(found: [Overlap], all: [Frozen<Device>], scope: Scope) -> Bool {
   every a: Frozen<Device> {
     every b: Frozen<Device> {
       found.count(overlap => is_between(overlap, a, b))
-        == if all.has(a) and all.has(b) and must_report(a, b) { 1 } else { 0 }
+        == if all.has(a) and all.has(b) and must_report(a, b) and is_within(a, scope) {
+          1
+        } else {
+          0
+        }
     }
   }
 }
@@ -125,10 +154,11 @@ spec fn must_report(a: Frozen<Device>, b: Frozen<Device>) -> Bool {
   a != b and a.entry.rack_id() == b.entry.rack_id() and a.conflicts_with(b)
 }
 
-// Each device whose faces differ is listed once, and nothing else is.
-spec fn are_the_mismatches(found: [Frozen<Device>], all: [Frozen<Device>]) -> Bool {
+// Each device in scope whose faces differ is listed once, and nothing else is.
+spec fn are_the_mismatches(found: [Frozen<Device>], all: [Frozen<Device>], scope: Scope) -> Bool {
   every device: Frozen<Device> {
-    found.count_of(device) == if all.has(device) and faces_differ(device) { 1 } else { 0 }
+    found.count_of(device)
+      == if all.has(device) and faces_differ(device) and is_within(device, scope) { 1 } else { 0 }
   }
 }
 
@@ -163,15 +193,15 @@ spec fn is_overlap_before(a: Overlap, b: Overlap) -> Bool {
     < (b.lower.order_in_report(), b.upper.order_in_report())
 }
 
-fn Inventory.duplicates(self) -> List<Duplicate> {
-  claim are_the_duplicates(result, @added)
+fn Inventory.duplicates(self, scope: Scope) -> List<Duplicate> {
+  claim are_the_duplicates(result, @added, scope)
   claim duplicates_in_order(result)
 
   var found = List<Duplicate>()
   for tag_key, tagged in @by_tag {
     invariant every duplicate in found { devices_in_order(duplicate.devices) }
 
-    if tagged.size > 1 {
+    if tagged.size > 1 and tagged.any(device => scope.includes(device.entry.site.key)) {
       found.push(Duplicate {
         tag_key,
         devices: tagged.sorted_by(device => device.order_in_report()),
@@ -182,23 +212,27 @@ fn Inventory.duplicates(self) -> List<Duplicate> {
   found.sorted_by(duplicate => duplicate.tag_key[..])
 }
 
-fn Inventory.overlaps(self) -> List<Overlap> {
-  claim are_the_overlaps(result, @added)
+fn Inventory.overlaps(self, scope: Scope) -> List<Overlap> {
+  claim are_the_overlaps(result, @added, scope)
   claim overlaps_in_order(result)
 
   var found = List<Overlap>()
-  for _, rack in @by_rack {
+  for id, rack in @by_rack {
     invariant every a: Frozen<Device> {
       every b: Frozen<Device> {
         found.count(overlap => is_between(overlap, a, b)) == Int(
-          @added.has(a) and @added.has(b) and must_report(a, b) and not _rest.has(a.entry.rack_id())
+          @added.has(a)
+            and @added.has(b)
+            and must_report(a, b)
+            and is_within(a, scope)
+            and not _rest.has(a.entry.rack_id())
         )
       }
     }
 
     invariant every overlap in found { is_before(overlap.lower, overlap.upper) }
 
-    found.append(overlaps_in(rack))
+    if scope.includes(id.site) { found.append(overlaps_in(rack)) }
   }
 
   found.sorted_by(overlap => (overlap.lower.order_in_report(), overlap.upper.order_in_report()))
@@ -210,7 +244,7 @@ fn overlaps_in(rack: [Frozen<Device>]) -> List<Overlap> {
     every b in rack { a.entry.rack_id() == b.entry.rack_id() }
   }
 
-  claim are_the_overlaps(result, rack)
+  claim are_the_overlaps(result, rack, :all_sites)
   claim every overlap in result { is_before(overlap.lower, overlap.upper) }
 
   rising = rack.sorted_by(device => device.order_in_rack())
@@ -267,26 +301,30 @@ proof fn each_pair_once(found: [Overlap], rack: [Frozen<Device>]) {
     every j in 0..i { not is_between(found[i], found[j].lower, found[j].upper) }
   }
 
-  claim are_the_overlaps(found, rack)
+  claim are_the_overlaps(found, rack, :all_sites)
 }
 
-fn Inventory.mismatches(self) -> List<Frozen<Device>> {
-  claim are_the_mismatches(result, @added)
+fn Inventory.mismatches(self, scope: Scope) -> List<Frozen<Device>> {
+  claim are_the_mismatches(result, @added, scope)
   claim devices_in_order(result)
 
   prove every device in @added { @added.count_of(device) == 1 }
   var found = List<Frozen<Device>>()
-  for _, rack in @by_rack {
+  for id, rack in @by_rack {
     invariant every device: Frozen<Device> {
       found.count_of(device)
-        == if faces_differ(device) and not _rest.has(device.entry.rack_id()) {
-          @added.count_of(device)
-        } else {
-          0
-        }
+        == if faces_differ(device)
+            and is_within(device, scope)
+            and not _rest.has(device.entry.rack_id()) {
+              @added.count_of(device)
+            } else {
+              0
+            }
     }
 
-    found.append(rack.filter(device => device.has_mismatched_faces()))
+    if scope.includes(id.site) {
+      found.append(rack.filter(device => device.has_mismatched_faces()))
+    }
   }
 
   found.sorted_by(device => device.order_in_report())

@@ -6,11 +6,13 @@ import ./samples { export }
 
 fn export_of(file: Str, rows: [Str]) -> Export { Export(file, exports.parse(export(rows)).entries) }
 
-fn findings_of(arrivals: [Export]) -> Findings {
+fn inventory_of(arrivals: [Export]) -> Inventory {
   var stock = Inventory.new()
   for arrived in arrivals { stock.add(arrived) }
-  stock.findings()
+  stock
 }
+
+fn findings_of(arrivals: [Export]) -> Findings { inventory_of(arrivals).findings(:all_sites) }
 
 fn place(device: Device) -> Text { "{device.file}:{device.entry.line}" }
 
@@ -59,7 +61,7 @@ test "the findings don't depend on the order of arrival" (steps: List<model.Step
   rng.shuffle(edit arrivals)
   var stock = Inventory { files: Set.of(files.map(file => file.file)) }
   for device in arrivals { stock.add_device(device) }
-  expect stock.findings() == findings_of(files)
+  expect stock.findings(:all_sites) == findings_of(files)
 }
 
 test "zero-unit gear never adds or removes an overlap or a mismatch" (steps: List<model.Step>) {
@@ -73,6 +75,38 @@ test "zero-unit gear never adds or removes an overlap or a mismatch" (steps: Lis
 
   expect with_gear.overlaps == without_gear.overlaps
   expect with_gear.mismatches == without_gear.mismatches
+}
+
+test "a site's duplicates are the tags on its devices, with their places at every site" {
+  stock = inventory_of([
+    export_of("all", [
+      "FRA,R1,A,1,1,front,half",
+      "AMS,R1,A,1,1,front,half",
+      "AMS2,R1,B,1,1,front,half",
+      "FRA,R1,B,2,1,front,half",
+    ]),
+  ])
+  found = stock.findings(:site(Name("ams")))
+  expect found.duplicates.size == 1
+  expect found.duplicates[0].devices.map(device => place(device)) == ["all:3", "all:2"]
+  expect stock.device_count(:site(Name("ams"))) == 1
+  expect stock.device_count(:site(Name("AM"))) == 0
+}
+
+test "the sites' reports add up to the whole, and lose no duplicate" (steps: List<model.Step>) {
+  rows = model.rows_of(steps)
+  stock = inventory_of(
+    model.File.all.map(
+      file => Export(file.name, exports.parse(model.file_text(rows, file)).entries)
+    )
+  )
+
+  (ams, fra) = (Scope.site(Name("AMS")), Scope.site(Name("FRA")))
+  (whole, at_ams, at_fra) = (stock.findings(:all_sites), stock.findings(ams), stock.findings(fra))
+  expect at_ams.overlaps + at_fra.overlaps == whole.overlaps
+  expect at_ams.mismatches + at_fra.mismatches == whole.mismatches
+  expect whole.duplicates.all(tag => at_ams.duplicates.has(tag) or at_fra.duplicates.has(tag))
+  expect stock.device_count(ams) + stock.device_count(fra) == stock.device_count(:all_sites)
 }
 
 test "a file can't be added twice" {

@@ -6,8 +6,8 @@ fn report_on(rows: [Str], failed: [FailedFile] = [], skipped: [SkippedRow] = [])
   stock.add(exports.Export("ams.csv", exports.parse(export(rows)).entries))
   report = Report {
     files_read: 1,
-    device_count: stock.device_count(),
-    findings: stock.findings(),
+    device_count: stock.device_count(:all_sites),
+    findings: stock.findings(:all_sites),
     skipped,
     failed,
   }

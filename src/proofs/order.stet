@@ -7,12 +7,13 @@ pub proof fn finishing_order_is_ignored(
   b: Inventory,
   order_a: [Export],
   order_b: [Export],
+  scope: Scope,
 ) {
   require is_permutation(order_a, order_b)
   require a.added == order_a.flat_map(export => export.devices)
   require b.added == order_b.flat_map(export => export.devices)
-  claim a.findings() == b.findings()
-  claim if a.device_count() returns m and b.device_count() returns n { m == n }
+  claim a.findings(scope) == b.findings(scope)
+  claim if a.device_count(scope) returns m and b.device_count(scope) returns n { m == n }
 
   prove every device: Frozen<Device> { a.added.count_of(device) == b.added.count_of(device) } by {
     count_by_file(order_a, device)
@@ -21,9 +22,9 @@ pub proof fn finishing_order_is_ignored(
 
   prove is_permutation(a.added, b.added)
 
-  if a.findings() returns x and b.findings() returns y {
-    same_duplicates(x.duplicates, y.duplicates, a.added, b.added)
-    same_overlaps(x.overlaps, y.overlaps, a.added, b.added)
+  if a.findings(scope) returns x and b.findings(scope) returns y {
+    same_duplicates(x.duplicates, y.duplicates, a.added, b.added, scope)
+    same_overlaps(x.overlaps, y.overlaps, a.added, b.added, scope)
     prove is_permutation(x.mismatches, y.mismatches)
     same_devices(x.mismatches, y.mismatches, b.added)
   }
@@ -56,10 +57,11 @@ proof fn same_duplicates(
   y: [Duplicate],
   all_x: [Frozen<Device>],
   all_y: [Frozen<Device>],
+  scope: Scope,
 ) {
   require is_permutation(all_x, all_y), all_y.all_distinct(device => place_of(device))
-  require are_the_duplicates(x, all_x), duplicates_in_order(x)
-  require are_the_duplicates(y, all_y), duplicates_in_order(y)
+  require are_the_duplicates(x, all_x, scope), duplicates_in_order(x)
+  require are_the_duplicates(y, all_y, scope), duplicates_in_order(y)
   claim x == y
 
   prove every key: Text { is_permutation(with_tag(all_x, key), with_tag(all_y, key)) }
@@ -79,36 +81,43 @@ proof fn same_overlaps(
   y: [Overlap],
   all_x: [Frozen<Device>],
   all_y: [Frozen<Device>],
+  scope: Scope,
 ) {
   require is_permutation(all_x, all_y), all_y.all_distinct(device => place_of(device))
-  require are_the_overlaps(x, all_x), overlaps_in_order(x)
-  require are_the_overlaps(y, all_y), overlaps_in_order(y)
+  require are_the_overlaps(x, all_x, scope), overlaps_in_order(x)
+  require are_the_overlaps(y, all_y, scope), overlaps_in_order(y)
   claim x == y
 
-  prove are_the_overlaps(x, all_y)
-  prove every overlap in x { y.has(overlap) } by { has_overlap(x, y, all_y, overlap) }
+  prove are_the_overlaps(x, all_y, scope)
+  prove every overlap in x { y.has(overlap) } by { has_overlap(x, y, all_y, overlap, scope) }
 
-  overlaps_rise(x, all_y)
+  overlaps_rise(x, all_y, scope)
 
   prove every overlap in y { x.has(overlap) } by {
-    has_overlap(y, x, all_y, overlap)  // The same goes for y.
+    has_overlap(y, x, all_y, overlap, scope)  // The same goes for y.
   }
 
-  overlaps_rise(y, all_y)  // So both are in strict order, with the same members.
+  overlaps_rise(y, all_y, scope)  // So both are in strict order, with the same members.
   same_members_sorted(x, y, (a, b) => is_overlap_before(a, b))
 }
 
-proof fn has_overlap(x: [Overlap], y: [Overlap], all: [Frozen<Device>], overlap: Overlap) {
-  require are_the_overlaps(x, all), overlaps_in_order(x), x.has(overlap)
-  require are_the_overlaps(y, all), overlaps_in_order(y)
+proof fn has_overlap(
+  x: [Overlap],
+  y: [Overlap],
+  all: [Frozen<Device>],
+  overlap: Overlap,
+  scope: Scope,
+) {
+  require are_the_overlaps(x, all, scope), overlaps_in_order(x), x.has(overlap)
+  require are_the_overlaps(y, all, scope), overlaps_in_order(y)
   claim y.has(overlap)
 
   prove y.count(other => is_between(other, overlap.lower, overlap.upper)) > 0
 }
 
-proof fn overlaps_rise(found: [Overlap], all: [Frozen<Device>]) {
+proof fn overlaps_rise(found: [Overlap], all: [Frozen<Device>], scope: Scope) {
   require all.all_distinct(device => place_of(device))
-  require are_the_overlaps(found, all), overlaps_in_order(found)
+  require are_the_overlaps(found, all, scope), overlaps_in_order(found)
   claim found.strictly_sorted((a, b) => is_overlap_before(a, b))
 
   no_ties(all)
