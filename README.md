@@ -10,9 +10,10 @@ Reads many sites' rack elevation exports at once, and reports:
     stet build -o tmp/rack-audit
     tmp/rack-audit examples/*.csv
     tmp/rack-audit --skip-bad-rows examples/*.csv
+    tmp/rack-audit --site ams examples/*.csv
 
 The report goes to standard output, and each file's progress to standard error. For the exports in
-examples/, the report without the option is:
+examples/, the report with no options is:
 
     Duplicate tag A-102
       site AMS, rack R01, line 5 of examples/ams.csv: A-102, U12 front, half depth
@@ -34,7 +35,7 @@ examples/, the report without the option is:
 |-|-|
 | 0 | Every row of every file was audited, and nothing was found |
 | 1 | Every row of every file was audited, and there are findings |
-| 2 | A file couldn't be read or parsed, a row was skipped, or the command line is wrong |
+| 2 | A file couldn't be read or parsed, a row was skipped, the site has no devices, or the command line is wrong |
 | 3 | The report couldn't be written |
 | 101, 102 | The program has a bug, or ran out of memory |
 | 141 | The report's reader stopped early, as with `\| head` |
@@ -104,6 +105,27 @@ Some problems leave it unclear where the rows are, and still fail the whole file
 
 The "Not audited" line gives the first of these, and none of that file's rows is audited or listed
 as skipped.
+
+## A report for one site
+
+With `--site NAME`, before or after the files, the report is about that site alone. NAME is compared
+with the site column as sites are compared with each other, so `ams` picks AMS, but not AMS2. File
+names don't matter. A blank NAME, or a second `--site`, is a wrong command line.
+
+- Overlaps and mismatches at other sites are left out, and so is a duplicate tag that's on no device
+  at this site. They don't count in the summary or toward the exit code.
+- A tag that's on a device here and on one elsewhere is still a duplicate, and is shown with every
+  place. So name all the exports, and not just this site's.
+- All skipped rows and failed files are still listed, and the exit code is then 2, since they might
+  hide this site's devices.
+
+The summary counts only that site's devices, but every audited file:
+
+    Audited 3 devices at site ams in 2 files: 1 duplicate tag, 1 overlap, 0 face mismatches.
+
+If no audited device is at that site, the exit code is 2, and this comes just before the summary:
+
+    No devices at site OSL
 
 NOTES.md has the finer rules.
 

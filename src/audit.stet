@@ -6,6 +6,7 @@ import io
 import logging
 import tasks
 import server/mailbox
+import ./entries { Scope }
 import ./exports { Export }
 import ./inventory { Inventory }
 import ./report { FailedFile, Report, SkippedRow }
@@ -28,12 +29,14 @@ fn Outcome.failure(self) -> FailedFile? {
   if self is :failed(failure) { failure } else { none }
 }
 
-pub fn run(named: [cli.File], skip_bad_rows: Bool) -> Report {
-  // The report has what was found in the inventory that counted its files.
-  claim any Inventory.findings(stock, _) returned found {
-    result.findings == found
+pub fn run(named: [cli.File], skip_bad_rows: Bool, scope: Scope) -> Report {
+  // The report has what was found for this scope, in the inventory that counted its files.
+  claim result.scope == scope
+  claim any Inventory.findings(stock, asked) returned found {
+    asked == scope
+      and result.findings == found
       and result.files_read == stock.file_count()
-      and result.device_count == stock.device_count(:all_sites)
+      and result.device_count == stock.device_count(scope)
   }
 
   // Each file is counted as read or listed as failed. That's checked below, on every run.
@@ -71,9 +74,10 @@ pub fn run(named: [cli.File], skip_bad_rows: Bool) -> Report {
     }
 
     Report {
+      scope,
       files_read: stock.file_count(),
-      device_count: stock.device_count(:all_sites),
-      findings: stock.findings(:all_sites),
+      device_count: stock.device_count(scope),
+      findings: stock.findings(scope),
       skipped: outcomes.flat_map(outcome => outcome.skipped()),
       failed,
     }

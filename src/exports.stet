@@ -178,7 +178,7 @@ fn read_count(sheet: Sheet, column: Column) -> Int {
 fn cell(sheet: Sheet, column: Column) -> Str { trim(sheet.rows.row[sheet.places[Int(column)]]) }
 
 // Unlike `unicode.trim`, this also drops the zero-width spaces that come with pasted text.
-fn trim(value: Str) -> Str {
+pub fn trim(value: Str) -> Str {
   unicode.trim_where(
     value,
     c => c.is_space() or c is '\u{200b}'..='\u{200d}' | '\u{2060}' | '\u{feff}',

@@ -1,9 +1,11 @@
-// rack-audit [--skip-bad-rows] FILE...
+// rack-audit [--skip-bad-rows] [--site NAME] FILE...
 //
 // Prints the report on standard output, and logs each file's progress on standard error.
 import cli
 import io
 import ./audit
+import ./entries { Name, Scope }
+import ./exports
 import ./report { Report }
 
 // Audits rack elevation exports for duplicate asset tags, overlapping devices, and full-depth
@@ -11,28 +13,43 @@ import ./report { Report }
 // position, height, face and depth. A row whose height is 0, and whose position is blank or 0, is
 // zero-unit gear, such as a power strip. It needs a site and a rack, and can only have a duplicate
 // tag. A row with the wrong number of cells or an invalid value is bad, and fails its file unless
-// it's skipped. A bad header or stray quotes can't be skipped. Exits with 0 if all is well, 1 if
-// there are findings, and 2 if a file couldn't be audited or a row was skipped.
+// it's skipped. A bad header or stray quotes can't be skipped. A report for one site has that
+// site's overlaps and mismatches, each duplicate tag that's on a device there, and all skipped rows
+// and failed files. Exits with 0 if all is well, 1 if there are findings, and 2 if a file couldn't
+// be audited, a row was skipped, or the site has no devices.
 data Options {
   files: Files,
-  skip_bad_rows: Bool,  // list each bad row and audit the rest, instead of failing its file
+  skip_bad_rows: List<Bool>,  // list each bad row and audit the rest, instead of failing its file
+  site: SiteName?,            // report on just one site, named as in the site column, in any case
 }
 
 type Files = List<cli.File> where it.size > 0
+type SiteName = Text where not exports.trim(it).is_empty(), "can't be blank"
 
-Options is cli.Cli { files as "FILE" }
+Options is cli.Cli { files as "FILE", site as "--site NAME" }
+
+// This flag is a list so that it may be repeated, though --site may not.
+fn Options.skips_bad_rows(self) -> Bool { not @skip_bad_rows.is_empty() }
+
+fn Options.scope(self) -> Scope {
+  if @site is some(typed) { :site(Name(exports.trim(typed))) } else { :all_sites }
+}
 
 fn exit_code(outcome: Report) -> u8 {
-  // An audit that's incomplete, or that found something, never looks clean.
-  claim (result == 2) == (outcome.failed.size + outcome.skipped.size > 0)
+  // An audit that's incomplete, or that found something, never looks clean. Nor does a site with no
+  // devices.
+  spec is_unknown_site = outcome.scope != :all_sites and outcome.device_count == 0
+  claim (result == 2) == (is_unknown_site or outcome.failed.size + outcome.skipped.size > 0)
   claim (result == 0)
-    == (outcome.failed.size
-        + outcome.skipped.size
-        + outcome.findings.duplicates.size
-        + outcome.findings.overlaps.size
-        + outcome.findings.mismatches.size
-      == 0)
+    == (not is_unknown_site
+      and outcome.failed.size
+          + outcome.skipped.size
+          + outcome.findings.duplicates.size
+          + outcome.findings.overlaps.size
+          + outcome.findings.mismatches.size
+        == 0)
 
+  if outcome.is_site_empty() { return 2 }
   is_complete = outcome.failed.is_empty() and outcome.skipped.is_empty()
   if not is_complete { 2 } else if outcome.findings.is_empty() { 0 } else { 1 }
 }
@@ -44,19 +61,19 @@ fn main() -> u8 {
   // A valid command line always leads to an audit of its files.
   claim cli.read<Options> called
   claim after cli.read<Options>(_, _, _, _, _) returned options {
-    audit.run(options.files, options.skip_bad_rows) returned _
+    audit.run(options.files, options.skips_bad_rows(), options.scope()) returned _
   }
 
   // Nothing in the report can be lost on the way to the exit code. 3 is for a lost report.
-  claim every audit.run(_, _) returned outcome { result == exit_code(outcome) or result == 3 }
+  claim every audit.run(_, _, _) returned outcome { result == exit_code(outcome) or result == 3 }
 
   claim (result == 3) == (io.with_stdout failed _)
   claim if result != 3 {
-    after audit.run(_, _) returned outcome { Report.write(outcome, _) returned _ }
+    after audit.run(_, _, _) returned outcome { Report.write(outcome, _) returned _ }
   }
 
-  options = cli.read<Options>("rack-audit") catch e { return cli.report(e) }
-  outcome = audit.run(options.files, options.skip_bad_rows)
+  options = cli.read<Options>("rack-audit", reject_repeats: true) catch e { return cli.report(e) }
+  outcome = audit.run(options.files, options.skips_bad_rows(), options.scope())
   io.with_stdout(add => outcome.write(line => add("{line}\n"))) catch e {
     return io.report(3, "rack-audit: the report is incomplete: {e}")
   }

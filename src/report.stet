@@ -1,20 +1,26 @@
 // Words the result of an audit.
 import printf
 import ./devices { Device }
-import ./entries { Entry, Span }
+import ./entries { Entry, Scope, Span }
 import ./inventory { Findings }
 
 pub data FailedFile { file: Text, reason: Text }
 
 pub data SkippedRow { file: Text, line: Size, reason: Text }
 
+// The scope narrows only the count of devices and the findings. A skipped row or a failed file
+// might belong to any site.
 pub data Report {
+  scope: Scope,
   files_read: Int,
   device_count: Int,
   findings: Findings,
   skipped: List<SkippedRow>,
   failed: List<FailedFile>,
 }
+
+// Whether the report is about one site, and no audited device is there.
+pub fn Report.is_site_empty(self) -> Bool { @scope is :site(_) and @device_count == 0 }
 
 // Passes the report to `print` a line at a time, without line endings. It uses no port, so equal
 // reports give the same lines.
@@ -63,6 +69,7 @@ pub fn Report.write<E>(self, print: fn(Str) fails E) uses nothing {
 
   for failure in @failed { write_failure(failure, print) }
 
+  if @is_site_empty() { print("No devices{@at_site()}") }
   print(@summary())
 }
 
@@ -112,9 +119,13 @@ fn units(span: Span) -> Text {
   if span.bottom == span.top { "U{span.bottom}" } else { "U{span.bottom}-U{span.top}" }
 }
 
+fn Report.at_site(self) -> Text {
+  if @scope is :site(name) { printf.replace_control_chars(" at site {name.written}") } else { "" }
+}
+
 fn Report.summary(self) -> Text {
-  scope =
-    "{@device_count.with_noun("device", "devices")} in {@files_read.with_noun("file", "files")}"
+  audited = "{@device_count.with_noun("device", "devices")}{@at_site()}"
+    + " in {@files_read.with_noun("file", "files")}"
   counts = [
     @findings.duplicates.size.with_noun("duplicate tag", "duplicate tags"),
     @findings.overlaps.size.with_noun("overlap", "overlaps"),
@@ -132,5 +143,5 @@ fn Report.summary(self) -> Text {
     " {@failed.size.with_noun("file", "files")} failed."
   }
 
-  "Audited {scope}: {counts}.{skips}{failures}"
+  "Audited {audited}: {counts}.{skips}{failures}"
 }

@@ -5,6 +5,7 @@ fn report_on(rows: [Str], failed: [FailedFile] = [], skipped: [SkippedRow] = [])
   var stock = inventory.Inventory.new(), text = ""
   stock.add(exports.Export("ams.csv", exports.parse(export(rows)).entries))
   report = Report {
+    scope: :all_sites,
     files_read: 1,
     device_count: stock.device_count(:all_sites),
     findings: stock.findings(:all_sites),
