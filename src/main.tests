@@ -124,6 +124,17 @@ test "so does a report that skips rows" (steps: Steps, typos: Typos) with scenar
   })
 }
 
+test "so does a report for one site" (steps: Steps, typos: Typos, site: model.Site) with scenarios {
+  rows = model.rows_of(steps)
+  scenarios.run(main, autostart: false, () => {
+    for (listed, option) in [(rows, ""), (model.with_typos(rows, typos), "--skip-bad-rows")] {
+      for file in model.File.all { write_file(file.name, model.file_text(listed, file)) }
+      ran = run_command("b c a --site {site} {option}")
+      expect (ran.stdout, ran.exit_code) == model.expected(listed, site)
+    }
+  })
+}
+
 // Every file has a part in the same duplicate and the same rack, at the same unit, so only the
 // report's own sorting can decide their order.
 fn write_rival_exports() {

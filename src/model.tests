@@ -3,7 +3,7 @@
 import ./samples { Placeholder, export }
 
 pub type File = a | b | c
-type Site = ams | fra
+pub type Site = ams | fra
 type Rack = r1 | r2
 type Tag = t1 | t2 | t3
 type Face = front | rear
@@ -157,19 +157,21 @@ fn finding(heading: Str, lines: [Line]) -> Text {
   text + "\n"
 }
 
-// Returns the report on all three files, and the exit code. Any bad rows are skipped.
-pub fn expected(rows: [Row]) -> (Text, Int) {
+// Returns the report on all three files, and the exit code. Any bad rows are skipped. `site` is
+// what's given with --site.
+pub fn expected(rows: [Row], site: Site? = none) -> (Text, Int) {
   all = devices_of(rows)
+  here = all.filter(lines => site is none or lines[0].row.site == site)
   var duplicates = List<Text>(), overlaps = List<Text>(), mismatches = List<Text>()
   for tag in Tag.all {
     tagged = all.filter(lines => lines[0].row.tag == tag)
-    if tagged.size > 1 {
+    if tagged.size > 1 and tagged.any(lines => here.has(lines)) {
       duplicates.push(finding("Duplicate tag {tag}", tagged.flatten()))
     }
   }
 
-  for i, device in all {
-    for other in all[i + 1..] {
+  for i, device in here {
+    for other in here[i + 1..] {
       if device.any(a => other.any(b => collide(a.row, b.row))) {
         overlaps.push(finding("Overlapping devices", device + other))
       }
@@ -190,12 +192,17 @@ pub fn expected(rows: [Row]) -> (Text, Int) {
   }
 
   findings = (duplicates + overlaps + mismatches).join("")
-  summary = "Audited {all.size.with_noun("device", "devices")} in 3 files: "
+  at_site = if site is some(name) { " at site {name}" } else { "" }
+  warning = if site is not none and here.is_empty() { "No devices{at_site}\n" } else { "" }
+  summary = "{warning}Audited {here.size.with_noun("device", "devices")}{at_site} in 3 files: "
     + "{duplicates.size.with_noun("duplicate tag", "duplicate tags")}, "
     + "{overlaps.size.with_noun("overlap", "overlaps")}, "
     + "{mismatches.size.with_noun("face mismatch", "face mismatches")}."
   if skipped.is_empty() {
-    return ("{findings}{summary}\n", if findings.is_empty() { 0 } else { 1 })
+    return (
+      "{findings}{summary}\n",
+      if not warning.is_empty() { 2 } else if findings.is_empty() { 0 } else { 1 },
+    )
   }
 
   ("{findings}{skipped.join("")}{summary} {skipped.size.with_noun("row", "rows")} skipped.\n", 2)

@@ -2,7 +2,7 @@
 # Compares the whole report on a large, untidy estate with one that's worked out here from NOTES.md.
 # The model in src/ only sees a few tidy rows. This has a tag on over a thousand devices, racks with
 # hundreds of devices from many files, and more failed files than are read at once. It's audited
-# with and without --skip-bad-rows.
+# with and without --skip-bad-rows, and for single sites.
 import csv
 import itertools
 import os
@@ -129,7 +129,7 @@ def finding(heading, *devices):
     yield ""
 
 
-def report(rows, skipped, failures):
+def report(rows, skipped, failures, site=None):
     devices = sorted(join(rows), key=lambda d: (rack(d[0]), lowest_unit(d), d[0][:2]))
     tags = grouped(devices, lambda device: device[0].asset_tag.lower())
     duplicates = [tags[tag] for tag in sorted(tags) if tag and len(tags[tag]) > 1]
@@ -142,6 +142,14 @@ def report(rows, skipped, failures):
     mismatches = [device for device in devices if units(device[0]) != units(device[-1])]
     assert max(map(len, duplicates)) > 1000 and len(overlaps) > 10_000 and len(mismatches) > 500
 
+    at_site = f" at site {site}" if site else ""
+    if site:
+        here = {device for device in devices if device[0].site.lower() == site.lower()}
+        devices = [device for device in devices if device in here]
+        duplicates = [tagged for tagged in duplicates if here.intersection(tagged)]
+        overlaps = [pair for pair in overlaps if here.issuperset(pair)]
+        mismatches = [device for device in mismatches if device in here]
+
     skips = f" {len(skipped):,} rows skipped." if skipped else ""
     return [
         *(line for d in duplicates for line in finding(f"Duplicate tag {d[0][0].asset_tag}", *d)),
@@ -149,7 +157,8 @@ def report(rows, skipped, failures):
         *(line for device in mismatches for line in finding("Front and rear disagree", device)),
         *(f"Skipped: {file}: line {line}: {reason}" for file, line, reason in sorted(skipped)),
         *(f"Not audited: {file}: line {line}: {reason}" for file, line, reason in sorted(failures)),
-        f"Audited {len(devices):,} devices in {len(files) - len(failures)} files: "
+        *([] if devices else [f"No devices{at_site}"]),
+        f"Audited {len(devices):,} devices{at_site} in {len(files) - len(failures)} files: "
         f"{len(duplicates):,} duplicate tags, {len(overlaps):,} overlaps, "
         f"{len(mismatches):,} face mismatches.{skips} {len(failures)} files failed.",
     ]
@@ -189,3 +198,6 @@ for n, file in enumerate(files):
 assert len(first_problems) > 64 and len(skipped) > 100
 check([], report(tidy_rows, [], first_problems))
 check(["--skip-bad-rows"], report(rows, skipped, unclear))
+check(["--site", "SITE1"], report(tidy_rows, [], first_problems, "SITE1"))  # and not Site10
+for site in ["zürich", "Site"]:
+    check(["--site", site, "--skip-bad-rows"], report(rows, skipped, unclear, site))

@@ -33,6 +33,13 @@ assert summary == (
     f"{sites} duplicate tags, {sites} overlaps, {sites} face mismatches."
 ), summary
 
+# One site shares a tag with the site before it, and another with the site after it.
+audit = subprocess.run([*command, "--site", "s1"], capture_output=True, text=True, timeout=120)
+assert audit.returncode == 1 and audit.stdout.splitlines()[-1] == (
+    f"Audited {devices // sites:,} devices at site s1 in {sites} files: "
+    "2 duplicate tags, 1 overlap, 1 face mismatch."
+), audit.stdout
+
 # Zero-unit gear all sorts to one place in its rack. Comparing each two would take many minutes.
 with open("strips.csv", "w") as export:
     export.write(f"{rows[0]}\n" + "".join(f"S,R,P{n},,0,,\n" for n in range(300_000)))
