@@ -146,8 +146,11 @@ NOTES.md has the finer rules.
   other tag is listed.
 - Each device whose front and rear differ in position or height is listed once, and no other is.
 - Zero-unit gear is never in an overlap or a mismatch.
+- With `--site`, those lists have just the overlaps and mismatches at that site, and just the
+  duplicate tags that are on a device there, each still with its devices at every site. The count is
+  of that site's devices.
 - The same files give the same findings in the same order, and the same count of devices, whatever
-  order they arrive in.
+  order they arrive in, with or without `--site`.
 
 **Proved, around those:**
 - A name on the command line is left out only if it repeats another, or looked like the same file as
@@ -162,8 +165,8 @@ NOTES.md has the finer rules.
   and so does each skipped row and failed file. That code can't use the clock, or anything else
   outside the report.
 - A valid command line leads to an audit. If the program then runs to its end, it exits with 3 if
-  writing failed. Otherwise it exits with 2 if the report has a skipped row or a failed file, and
-  else with 0 exactly when it has no findings.
+  writing failed. Otherwise it exits with 2 if the report has a skipped row or a failed file, or is
+  for a site with no devices, and else with 0 exactly when it has no findings.
 
 **Checked on every run,** which stops with a panic if one is false:
 - A file's rows are on rising lines, and no file reaches the checks twice. The proofs about overlaps,
@@ -179,6 +182,8 @@ NOTES.md has the finer rules.
 - That skipping rows gives the findings that emptying their lines would, and that skipped rows are
   listed once each, in order.
 - That zero-unit gear leaves the other devices' overlaps and mismatches as they were.
+- Which site a NAME picks, that a blank or second one is refused, and that the "No devices" line is
+  printed.
 - That a placeholder is read just as a blank tag is.
 - Which front gets which rear, when a rack has several of them with one tag.
 - That two names look like the same file just when they are. One test changes a file before each of

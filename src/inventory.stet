@@ -68,7 +68,15 @@ pub fn Inventory.file_count(self) -> Int { @files.size }
 pub fn Inventory.device_count(self, scope: Scope) -> Int {
   claim result == @added.count(device => is_within(device, scope))
 
-  @by_rack.map((id, rack) => if scope.includes(id.site) { rack.size } else { 0 }).sum()
+  var count = 0
+  for id, rack in @by_rack {
+    invariant count
+      == @added.count(device => is_within(device, scope) and not _rest.has(device.entry.rack_id()))
+
+    if scope.includes(id.site) { count += rack.size }
+  }
+
+  count
 }
 
 // Each of these lists is sorted, so the order in which devices were added doesn't show.

@@ -32,6 +32,8 @@ Options is cli.Cli { files as "FILE", site as "--site NAME" }
 fn Options.skips_bad_rows(self) -> Bool { not @skip_bad_rows.is_empty() }
 
 fn Options.scope(self) -> Scope {
+  claim (result == :all_sites) == (@site is none)
+
   if @site is some(typed) { :site(Name(exports.trim(typed))) } else { :all_sites }
 }
 
@@ -61,7 +63,7 @@ fn main() -> u8 {
   // A valid command line always leads to an audit of its files.
   claim cli.read<Options> called
   claim after cli.read<Options>(_, _, _, _, _) returned options {
-    audit.run(options.files, options.skips_bad_rows(), options.scope()) returned _
+    audit.run(options.files, options.skip_bad_rows.size > 0, options.scope()) returned _
   }
 
   // Nothing in the report can be lost on the way to the exit code. 3 is for a lost report.

@@ -12,7 +12,7 @@ pub proof fn finishing_order_is_ignored(
   require is_permutation(order_a, order_b)
   require a.added == order_a.flat_map(export => export.devices)
   require b.added == order_b.flat_map(export => export.devices)
-  claim a.findings(scope) == b.findings(scope)
+  claim if a.findings(scope) returns x and b.findings(scope) returns y { x == y }
   claim if a.device_count(scope) returns m and b.device_count(scope) returns n { m == n }
 
   prove every device: Frozen<Device> { a.added.count_of(device) == b.added.count_of(device) } by {
