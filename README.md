@@ -131,47 +131,53 @@ NOTES.md has the finer rules.
 
 ## What's checked
 
-**Proved, from a file's parsed rows to its devices:**
-- Each row is in exactly one device, and no device has a row that the file doesn't.
-- Two rows are one device only if they're a full-depth front and a full-depth rear with the same
-  site, rack and tag. With no tag, they also have to take the same units.
-- Two such rows are never both left single, and if neither has another partner, they're one device.
-  If they take the same units, at least one of them is in a device whose faces agree.
+The proofs start from the rows as they were read, and end with the findings and the exit code. So
+every rule below relies on four things that are only tested: reading the CSV, deciding whether two
+names are the same, gathering all the files' devices, and wording and printing the report.
+
+**Proved, about which rows make a device:**
+- Each row is in exactly one device, and no device has a row that its file doesn't.
+- Two rows are one device only if they're a matching front and rear: both full depth, in one file,
+  and with the same site, rack and tag. With no tag, they also have to take the same units.
+- A matching front and rear are one device if neither matches another row. Where there's a choice,
+  they're never both left single, and if they take the same units, at least one of them is in a
+  device whose faces agree. Beyond that, which front gets which rear is only tested.
 - A zero-unit row is never joined to another.
 
-**Proved, from the files that reach the checks to the findings:**
+**Proved, about the findings:**
 - Each two devices in one rack that need the same unit on the same face are one overlap, listed
   once. A full-depth device needs both faces. Nothing else is listed as an overlap.
 - A tag that's on several devices is listed once, with each of those devices once and no others. No
   other tag is listed.
 - Each device whose front and rear differ in position or height is listed once, and no other is.
+  Rows with no tag, or in different racks or files, are never a mismatch.
 - Zero-unit gear is never in an overlap or a mismatch.
-- With `--site`, those lists have just the overlaps and mismatches at that site, and just the
-  duplicate tags that are on a device there, each still with its devices at every site. The count is
-  of that site's devices.
+- With `--site`, the findings are just the overlaps and mismatches at that site, and the duplicate
+  tags that are on a device there. Each such tag still has its devices at every site. Only that
+  site's devices are counted.
 - The same files give the same findings in the same order, and the same count of devices, whatever
-  order they arrive in, with or without `--site`.
+  order they finish in, with or without `--site`.
 
-**Proved, around those:**
-- A name on the command line is left out only if it repeats another, or looked like the same file as
-  one that's kept. No two names that are kept looked like the same file.
-- If a file parses, each row whose values were looked at is either read or skipped, and not both.
-  Without `--skip-bad-rows`, none is skipped.
-- A file's task that ends normally has either sent the devices of all the rows read from the file's
-  whole text and returned the skipped rows, or sent nothing and returned just a failure with the
-  file's name. It does that only if the file couldn't be identified, read or parsed. Each skipped
-  row that's returned is in the report. Failed files are listed in order of name.
-- Unless writing fails, each finding goes to the code that words it, with every row of its devices,
-  and so does each skipped row and failed file. That code can't use the clock, or anything else
-  outside the report.
-- A valid command line leads to an audit. If the program then runs to its end, it exits with 3 if
-  writing failed. Otherwise it exits with 2 if the report has a skipped row or a failed file, or is
-  for a site with no devices, and else with 0 exactly when it has no findings.
+**Proved, about files, skipped rows and the exit code:**
+- A file that you name is left out only if its name is a repeat, or it looked like the same file as
+  one that's kept. No two that are kept looked like the same file.
+- A file fails only if it couldn't be identified, read or parsed, and then none of its devices is
+  used. Failed files are listed in order of name. That the right ones are named is only tested.
+- Unless its file fails, each row that's checked for bad values is either used or listed as skipped,
+  and not both. That every row which isn't blank gets that check is only tested.
+- Without `--skip-bad-rows`, no row is skipped.
+- Unless writing fails, each finding is passed on to be printed, with every row of its devices. So
+  is each skipped row and failed file that the report holds. The wording can't depend on the clock,
+  or on anything else outside the report.
+- A valid command line leads to an audit. If that runs to its end, the exit code is 3 if the report
+  couldn't be written. Otherwise it's 2 if a row was skipped, a file failed or the chosen site has
+  no devices. Otherwise it's 0 exactly when there are no findings. That findings give 1, and not
+  some higher code, is only tested.
 
 **Checked on every run,** which stops with a panic if one is false:
-- A file's rows are on rising lines, and no file reaches the checks twice. The proofs about overlaps,
-  mismatches and order rest on these.
-- The files that reached the checks and those that failed add up to the files that were to be read.
+- A file's rows are in the order of their lines, and no file's devices are added twice. The proofs
+  about overlaps, mismatches and order rest on these.
+- The numbers of audited and failed files add up to the number that were to be read.
 
 **Only tested:**
 - Reading the CSV into rows, with the right line for each, and comparing names. That includes which
@@ -185,13 +191,12 @@ NOTES.md has the finer rules.
 - Which site a NAME picks, that a blank or second one is refused, and that the "No devices" line is
   printed.
 - That a placeholder is read just as a blank tag is.
-- Which front gets which rear, when a rack has several of them with one tag.
 - That two names look like the same file just when they are. One test changes a file before each of
   the program's file operations in turn.
-- That each file that's kept gets a task, that what the task sends is what reaches the checks, and
-  that a failed file or one stalled read stops no other. A simulation makes reads fail.
-- The wording of each line, and so that it shows the right site, rack and line, and that it's then
-  printed. Whole reports are compared with two plain models: one on small generated exports, and one
-  on 200 untidy files.
-- That the printed report as a whole is the same in any finishing order, since no proof follows the
-  files from task to task. One test makes the built program finish four files in every order.
+- That each file that's kept is read, that its devices are the ones that get compared, and that a
+  failed file or one stalled read stops no other. A simulation makes reads fail.
+- That each line is printed, with the right site, rack and line, and that the summary shows the
+  right numbers. Whole reports are compared with two plain models: one on small generated exports,
+  and one on 200 untidy files.
+- That the printed report as a whole is the same in any finishing order. One test makes the built
+  program finish four files in every order.
