@@ -40,3 +40,63 @@ the usual header. In the first four, a real fault is missed and the exit code is
 6. **A low limit on open files makes the report vary.** With `ulimit -n 32`, 150 of 200 sound files
    were named as failed, and then 149. With 256, none was. And 70 named pipes that are filled last
    first give no report at all, though 64 do.
+
+## 2027-01-07, at 7b3fee6: one small bug
+
+This looked where the review above didn't. Tried, on the built program:
+- Every string of up to seven quotes, commas, LFs, CRs, spaces and rows at the end of an export
+  (335,923 files), with and without skipping, against a reader written for this review. The rows,
+  lines and failed files all agreed.
+- The cases and accents of every Unicode 14 character in a tag, against Python's. All agreed.
+- Signals during a read, a 12 s stop, slow and non-blocking pipes, a closed or full log, a report
+  that's cut off by a size limit, one core, and the report piped back in.
+- `..` through a link, link loops, very long paths, `--skip-bad-rows=false`, and a file that's
+  replaced or removed while it waits its turn.
+- 4.9 million devices (5 s, 3.4 GB), 80,000 files (5 s), 16,384 columns, a million blank rows and a
+  40 MB cell. Only one shape was slow, and no real rack has it: 40,000 devices in one rack, each
+  with its faces 40,000 units apart, took 12 s.
+- Faces that are listed unevenly: with different tags, depths, heights or files.
+
+### Bug: a rear isn't joined to the front at its position if their heights differ
+It needs a tag that's on two devices in one rack, so the run has a true finding anyway.
+
+    site,rack,asset_tag,position,height,face,depth
+    AMS,R1,A-1,1,2,front,full
+    AMS,R1,A-1,10,2,front,full
+    AMS,R1,A-1,10,1,rear,full
+
+**The right answer** is a duplicate, a mismatch between lines 3 and 4, and no overlap. NOTES.md says
+that of several faces with one tag, "those at the same position are joined first", and README.md
+says that a position is the lowest unit. Lines 3 and 4 are both at 10, so they're one device, which
+shares no unit with the one at U1-U2 (rule 2).
+
+**The program** says "1 duplicate tag, 1 overlap, 1 face mismatch". Its mismatch is between lines 2
+and 4, U1-U2 against U10, so the crew is sent to the sound device, and the overlap is false. With
+lines 2 and 3 swapped, it gives the right answer. If NOTES.md means "the same position and height",
+the program follows it, and it's the note that misleads.
+
+### Gaps for the owner to decide
+Each was seen, and they're numbered on from those above. Rows are under the usual header. In the
+first three, a real fault can be missed with exit code 0.
+
+7. **A ditto mark that's properly quoted is taken for a name.** A spreadsheet saves a ditto as
+   `""""`. So `AMS,R1,A-1,1,2,front,full` and `"""","""",A-2,1,2,front,full` are in different racks,
+   and their overlap is missed. Should a site, rack or tag that's just `"` make a bad row?
+8. **A tag that's written on only one face makes two devices.** `AMS,R1,A-1,1,2,front,full` and
+   `AMS,R1,,1,2,rear,full` are reported as an overlap. With the rear at U5, nothing is reported. So
+   a site that tags only its fronts hears of its sound devices, and not of such a mismatch. Should
+   an untagged rear be joined to a tagged front on the same units? See also gap 4.
+9. **An export with only a header counts as audited.** If a site's export comes out empty, its tags
+   are never compared, and only the log's `devices=0` shows it. Should the report name such a file?
+10. **Fronts and rears in separate files are never a mismatch.** A-1's front at U1 in one file and
+    its rear at U5 in another are reported as a duplicate tag. Does any site export them apart?
+11. **Other ways to write "no tag" are tags.** A front at U1 and an unrelated rear at U5, tagged
+    `#N/A` by a spreadsheet, are reported as one mismatched device. Should that be a placeholder?
+12. **A stray quote can be blamed on a sound line.** With a bare `"` in the notes of line 3 and
+    `"spare, old"` in those of line 500, the file fails with "line 500: there's text after a cell's
+    closing quote". Should the reason also give the line where the quote opened?
+13. **Unracked stock can bury the report.** 3,000 devices that are all at U1 of the rack `N/A` give
+    4,498,500 overlaps, in a report of about 700 MB. Should such a pile be one finding?
+14. **A link that's moved during a run can give false findings.** With `cur/x.csv` and `v2/x.csv`
+    named behind 64 slow files, `cur` was moved from v1 to v2 while they waited. That file was read
+    twice, and its one device gave a duplicate and an overlap. Gap 1's question covers this too.
