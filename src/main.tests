@@ -710,3 +710,35 @@ test "the help explains zero-unit gear and the options" with scenarios {
     expect help.contains("--site NAME")
   })
 }
+
+test "an export with no rows, or only blank ones, fails" with scenarios {
+  with_exports(() => {
+    write_file("ams.csv", export(["AMS,R1,A-1,1,2,front,full"]))
+    write_file("fra.csv", export([]))
+    write_file("lhr.csv", export([",,,,,,", "", ",,N/A,,,,"]))
+    ran = run_command("ams.csv fra.csv lhr.csv")
+    expect ran.stdout == """
+      Not audited: fra.csv: there are no rows below the header
+      Not audited: lhr.csv: there are no rows below the header
+      Audited 1 device in 1 file: {nothing_found} 2 files failed.
+
+      """
+    expect ran.exit_code == 2
+  })
+}
+
+test "no option excuses an export with no rows, but skipped rows count as rows" with scenarios {
+  with_exports(() => {
+    write_file("ams.csv", export(["AMS,R1,P-1,,0,,"]))
+    write_file("fra.csv", export([]).trim())
+    write_file("osl.csv", export(["OSL,R1,O-1,U4,1,front,full"]))
+    ran = run_command("--skip-bad-rows --site AMS ams.csv fra.csv osl.csv")
+    expect ran.stdout == """
+      Skipped: osl.csv: line 2: position must be a whole number from 1 up
+      Not audited: fra.csv: there are no rows below the header
+      Audited 1 device at site AMS in 2 files: {nothing_found} 1 row skipped. 1 file failed.
+
+      """
+    expect ran.exit_code == 2
+  })
+}
