@@ -107,6 +107,11 @@ fn submit(source: Source, skip_bad_rows: Bool) -> Outcome {
     failure.file == source.file.text() and mailbox.call never called and load failed _
   }
 
+  // A file counts as audited only if it has a device or a skipped row to show for it.
+  claim if result is :audited(skipped) {
+    any mailbox.call<Export, ()>(_, export, _) returned _ { export.devices.size + skipped.size > 0 }
+  }
+
   // The rows that were skipped are handed back, and only if the rest of the file is audited.
   claim if result is :audited(skipped) {
     any load(_, skips) returned loaded { skips == skip_bad_rows and skipped == loaded.skipped }

@@ -89,13 +89,23 @@ test "a reader that goes away ends the tool with 141" with scenarios {
 
 type Steps = List<model.Step> where it.size <= 24
 
+// A file with no rows makes the exit code 2, so this also runs without any such file.
+fn expect_as_modeled(rows: [model.Row], option: Str = "", site: model.Site? = none) {
+  all: List<model.File> = [:b, :c, :a]
+  for file in all { write_file(file.name, model.file_text(rows, file)) }
+
+  with_rows = all.filter(file => rows.any(row => row.file == file))
+  var runs: List<List<model.File>> = [all]
+  if not with_rows.is_empty() { runs.push_unique(with_rows) }
+  for named in runs {
+    files = named.map(file => file.name).join(" ")
+    ran = run_command("{option} {files} {site.map(name => "--site {name}") else ""}")
+    expect (ran.stdout, ran.exit_code) == model.expected(rows, named, site)
+  }
+}
+
 test "the report matches a plain model" (steps: Steps) with scenarios {
-  rows = model.rows_of(steps)
-  scenarios.run(main, autostart: false, () => {
-    for file in model.File.all { write_file(file.name, model.file_text(rows, file)) }
-    ran = run_command("b c a")
-    expect (ran.stdout, ran.exit_code) == model.expected(rows)
-  })
+  scenarios.run(main, autostart: false, () => expect_as_modeled(model.rows_of(steps)))
 }
 
 type Typos = List<(u8, model.Typo)> where it.size <= 6
@@ -103,9 +113,8 @@ type Typos = List<(u8, model.Typo)> where it.size <= 6
 test "so does a report that skips rows" (steps: Steps, typos: Typos) with scenarios {
   rows = model.with_typos(model.rows_of(steps), typos)
   scenarios.run(main, autostart: false, () => {
-    for file in model.File.all { write_file(file.name, model.file_text(rows, file)) }
+    expect_as_modeled(rows, "--skip-bad-rows")
     ran = run_command("--skip-bad-rows b c a")
-    expect (ran.stdout, ran.exit_code) == model.expected(rows)
 
     // The findings are those that the files give without the option, once those lines are emptied.
     for file in model.File.all {
@@ -118,7 +127,11 @@ test "so does a report that skips rows" (steps: Steps, typos: Typos) with scenar
     }
 
     emptied = run_command("b c a")
-    expect emptied.exit_code < 2
+    left_empty =
+      model.File.all.filter(file => rows.all(row => row.file != file or row.kind is :bad(_)))
+    expect (emptied.exit_code == 2) == not left_empty.is_empty()
+    expect emptied.stdout.lines().filter(line => line.starts_with("Not audited: ")).join("")
+      == left_empty.map(file => "Not audited: {file}: there are no rows below the header").join("")
     expect findings_in(emptied.stdout)
       == findings_in(ran.stdout).filter(line => not line.starts_with("Skipped: "))
   })
@@ -127,11 +140,8 @@ test "so does a report that skips rows" (steps: Steps, typos: Typos) with scenar
 test "so does a report for one site" (steps: Steps, typos: Typos, site: model.Site) with scenarios {
   rows = model.rows_of(steps)
   scenarios.run(main, autostart: false, () => {
-    for (listed, option) in [(rows, ""), (model.with_typos(rows, typos), "--skip-bad-rows")] {
-      for file in model.File.all { write_file(file.name, model.file_text(listed, file)) }
-      ran = run_command("b c a --site {site} {option}")
-      expect (ran.stdout, ran.exit_code) == model.expected(listed, site)
-    }
+    expect_as_modeled(rows, site: site)
+    expect_as_modeled(model.with_typos(rows, typos), "--skip-bad-rows", site)
   })
 }
 

@@ -157,9 +157,9 @@ fn finding(heading: Str, lines: [Line]) -> Text {
   text + "\n"
 }
 
-// Returns the report on all three files, and the exit code. Any bad rows are skipped. `site` is
-// what's given with --site.
-pub fn expected(rows: [Row], site: Site? = none) -> (Text, Int) {
+// Returns the report and the exit code. `named` has each file that has a row, and may have others.
+// Any bad rows are skipped. `site` is what's given with --site.
+pub fn expected(rows: [Row], named: [File], site: Site?) -> (Text, Int) {
   all = devices_of(rows)
   here = all.filter(lines => site is none or lines[0].row.site == site)
   var duplicates = List<Text>(), overlaps = List<Text>(), mismatches = List<Text>()
@@ -191,19 +191,27 @@ pub fn expected(rows: [Row], site: Site? = none) -> (Text, Int) {
     }
   }
 
+  failed = File.all
+    .filter(file => named.has(file) and not rows.any(row => row.file == file))
+    .map(file => "Not audited: {file}: there are no rows below the header\n")
+
   findings = (duplicates + overlaps + mismatches).join("")
   at_site = if site is some(name) { " at site {name}" } else { "" }
   warning = if site is not none and here.is_empty() { "No devices{at_site}\n" } else { "" }
-  summary = "{warning}Audited {here.size.with_noun("device", "devices")}{at_site} in 3 files: "
+  var summary = "Audited {here.size.with_noun("device", "devices")}{at_site} "
+    + "in {(named.size - failed.size).with_noun("file", "files")}: "
     + "{duplicates.size.with_noun("duplicate tag", "duplicate tags")}, "
     + "{overlaps.size.with_noun("overlap", "overlaps")}, "
     + "{mismatches.size.with_noun("face mismatch", "face mismatches")}."
-  if skipped.is_empty() {
-    return (
-      "{findings}{summary}\n",
-      if not warning.is_empty() { 2 } else if findings.is_empty() { 0 } else { 1 },
-    )
+  if not skipped.is_empty() {
+    summary += " {skipped.size.with_noun("row", "rows")} skipped."
   }
 
-  ("{findings}{skipped.join("")}{summary} {skipped.size.with_noun("row", "rows")} skipped.\n", 2)
+  if not failed.is_empty() {
+    summary += " {failed.size.with_noun("file", "files")} failed."
+  }
+
+  problems = (skipped + failed).join("") + warning
+  exit_code = if not problems.is_empty() { 2 } else if findings.is_empty() { 0 } else { 1 }
+  ("{findings}{problems}{summary}\n", exit_code)
 }

@@ -129,7 +129,7 @@ def finding(heading, *devices):
     yield ""
 
 
-def report(rows, skipped, failures, site=None):
+def report(rows, skipped, problems, site=None):
     devices = sorted(join(rows), key=lambda d: (rack(d[0]), lowest_unit(d), d[0][:2]))
     tags = grouped(devices, lambda device: device[0].asset_tag.lower())
     duplicates = [tags[tag] for tag in sorted(tags) if tag and len(tags[tag]) > 1]
@@ -150,13 +150,15 @@ def report(rows, skipped, failures, site=None):
         overlaps = [pair for pair in overlaps if here.issuperset(pair)]
         mismatches = [device for device in mismatches if device in here]
 
+    failures = [(file, f"line {line}: {reason}") for file, line, reason in problems]
+    failures += [(file, "there are no rows below the header") for file in empty_files]
     skips = f" {len(skipped):,} rows skipped." if skipped else ""
     return [
         *(line for d in duplicates for line in finding(f"Duplicate tag {d[0][0].asset_tag}", *d)),
         *(line for pair in overlaps for line in finding("Overlapping devices", *pair)),
         *(line for device in mismatches for line in finding("Front and rear disagree", device)),
         *(f"Skipped: {file}: line {line}: {reason}" for file, line, reason in sorted(skipped)),
-        *(f"Not audited: {file}: line {line}: {reason}" for file, line, reason in sorted(failures)),
+        *(f"Not audited: {file}: {reason}" for file, reason in sorted(failures)),
         *([] if devices else [f"No devices{at_site}"]),
         f"Audited {len(devices):,} devices{at_site} in {len(files) - len(failures)} files: "
         f"{len(duplicates):,} duplicate tags, {len(overlaps):,} overlaps, "
@@ -176,6 +178,7 @@ def check(options, expected):
 
 
 files = [f"{n}.csv" for n in range(200)]
+empty_files = []
 tidy_rows, first_problems = [], []  # without the option
 rows, skipped, unclear = [], [], []  # with it
 for n, file in enumerate(files):
@@ -190,12 +193,14 @@ for n, file in enumerate(files):
     if ending == CUT_SHORT:
         bad.append((file, end, "a row has a different number of cells than the header"))
         first_problems.append(bad[0])
-    else:
+    elif placed:
         tidy_rows += placed
+    else:
+        empty_files.append(file)
     rows += placed
     skipped += bad
 
-assert len(first_problems) > 64 and len(skipped) > 100
+assert len(first_problems) > 64 and len(skipped) > 100 and empty_files
 check([], report(tidy_rows, [], first_problems))
 check(["--skip-bad-rows"], report(rows, skipped, unclear))
 check(["--site", "SITE1"], report(tidy_rows, [], first_problems, "SITE1"))  # and not Site10
