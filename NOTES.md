@@ -31,6 +31,7 @@
 13. With `--site`, I'm told of every overlap and mismatch at that site, and of none elsewhere. Rules
     1 and 4 then cover just that site, and rule 3 covers each tag that's on a device there.
 14. A site with no devices never looks clean.
+15. An export with no rows never looks clean.
 
 ## Other rules
 - The export format is the one in README.md. Positions and heights are whole units, so a half-unit
@@ -55,7 +56,7 @@
 - A device whose faces disagree is checked for overlaps at both positions.
 - Rows for the same site and rack are one rack, even if they're in different files.
 - Without `--skip-bad-rows`, one bad row fails its whole file. The report gives the first such line,
-  and uses none of that file's devices. A file with only a header is fine, and an empty one fails.
+  and uses none of that file's devices. A file with nothing in it fails for its lack of a header.
 - A row with several faults gets one reason: the first of its number of cells, site, rack, position,
   height, face and depth. A position and height that are too large make a bad row too.
 - A row's cells are counted first. Next comes the limit on commas in a row of several lines, and

@@ -35,7 +35,7 @@ examples/, the report with no options is:
 |-|-|
 | 0 | Every row of every file was audited, and nothing was found |
 | 1 | Every row of every file was audited, and there are findings |
-| 2 | A file couldn't be read or parsed, a row was skipped, the site has no devices, or the command line is wrong |
+| 2 | A file couldn't be read or parsed or has no rows, a row was skipped, the site has no devices, or the command line is wrong |
 | 3 | The report couldn't be written |
 | 101, 102 | The program has a bug, or ran out of memory |
 | 141 | The report's reader stopped early, as with `\| head` |
@@ -61,6 +61,10 @@ An export is UTF-8 CSV with a header. It needs these columns, in any order, and 
 The placeholders are `N/A`, `NA`, `none`, `null`, `unknown`, `TBD`, `-` and `?`, in any case and
 with any spaces at either end. Each is the same as a blank tag, and is shown as "no tag". Only a
 whole cell counts, so `NA-1` and `--` are tags. Sites and racks may have these names.
+
+An export with no rows below its header, or only blank ones, fails whatever the options:
+
+    Not audited: fra.csv: there are no rows below the header
 
 A full-depth device may have one row, or a row for each face with the same site, rack and tag.
 
@@ -161,8 +165,10 @@ names are the same, gathering all the files' devices, and wording and printing t
 **Proved, about files, skipped rows and the exit code:**
 - A file that you name is left out only if its name is a repeat, or it looked like the same file as
   one that's kept. No two that are kept looked like the same file.
-- A file fails only if it couldn't be identified, read or parsed, and then none of its devices is
-  used. Failed files are listed in order of name. That the right ones are named is only tested.
+- A file fails only if it couldn't be identified, read or parsed, or has no rows, and then none of
+  its devices is used. Failed files are listed in order of name. That the right ones are named is
+  only tested.
+- A file counts as audited only if it has a device or a skipped row.
 - Unless its file fails, each row that's checked for bad values is either used or listed as skipped,
   and not both. That every row which isn't blank gets that check is only tested.
 - Without `--skip-bad-rows`, no row is skipped.

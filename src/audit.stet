@@ -160,7 +160,11 @@ fn load(source: Source, skip_bad_rows: Bool) -> Loaded {
   claim if fails FailedFile(failure) { failure.file == source.file.text() }
 
   // A file isn't refused without cause, and one that might be a repeat is always refused.
-  claim fails == (source.target is :unknown(_) or io.read_text failed _ or exports.parse failed _)
+  claim fails
+    == (source.target is :unknown(_)
+      or io.read_text failed _
+      or exports.parse failed _
+      or any exports.parse(_, _) returned rows { rows.entries.size + rows.skipped.size == 0 })
 
   // The result has all the rows that are parsed from the whole of this file.
   claim if succeeds {
@@ -184,5 +188,10 @@ fn load(source: Source, skip_bad_rows: Bool) -> Loaded {
     fail FailedFile { file: name, reason: "line {problem.line}: {problem.reason}" }
   }
 
-  parsed else panic("nothing cancels a parse, or gives it a deadline")
+  loaded = take parsed else panic("nothing cancels a parse, or gives it a deadline")
+  if loaded.export.devices.is_empty() and loaded.skipped.is_empty() {
+    fail FailedFile { file: name, reason: "there are no rows below the header" }
+  }
+
+  loaded
 }

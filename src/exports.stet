@@ -16,6 +16,7 @@ pub fn Export.new(file: Str, listed: [Entry]) -> Export {
   require every i in 1..listed.size { listed[i - 1].line < listed[i].line }
   claim result.file == file
   claim result.devices == devices.assemble(file, listed).map(device => Frozen.of(device))
+  claim result.devices.is_empty() == listed.is_empty()
 
   joined = devices.assemble(file, listed)
   proof devices.have_own_lines(joined, listed)

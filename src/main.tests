@@ -652,10 +652,15 @@ test "a site with no devices is named, and exits with 2" with scenarios {
       """
     expect ran.exit_code == 2
 
-    // Without the option, having no devices is fine.
+    // Without the option, there's no such line.
     write_file("new.csv", export([]))
     plain = run_command("new.csv")
-    expect plain.stdout == "Audited 0 devices in 1 file: {nothing_found}\n" and plain.exit_code == 0
+    expect plain.stdout == """
+      Not audited: new.csv: there are no rows below the header
+      Audited 0 devices in 0 files: {nothing_found} 1 file failed.
+
+      """
+    expect plain.exit_code == 2
   })
 }
 

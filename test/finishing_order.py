@@ -49,14 +49,14 @@ assert reports.pop().endswith(
 
 # As README.md says, the log shows which file is holding up the report.
 with open("ready", "w") as export:
-    export.write(HEADER)
+    export.write(HEADER + EXPORTS["a"])
 command = [os.environ["PROGRAM"], "a", "ready"]
 audit = subprocess.Popen(command, stdout=subprocess.PIPE, stderr=subprocess.PIPE, text=True)
 try:
     assert set(itertools.islice(audit.stderr, 3)) == {
         'info: reading file="a"\n',
         'info: reading file="ready"\n',
-        'info: parsed file="ready" devices=0\n',
+        'info: parsed file="ready" devices=1\n',
     }
 finally:
     audit.kill()
