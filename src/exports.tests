@@ -1,5 +1,5 @@
 import tasks
-import ./samples { Placeholder, entry, export, zero_unit }
+import ./samples { Placeholder, entry, export, invisible, zero_unit }
 
 fn entries_in(text: Str) -> List<Entry> { parse(text).entries }
 
@@ -358,4 +358,52 @@ test "a bad header is never skipped" {
   header = each("site,rack,asset_tag,position,height,face", "site,Site", "\"site\nrack\"")
   text = "{header}\n{export([good_row])}"
   expect refusal(text).starts_with("1: ") and when_skipping(text) == refusal(text)
+}
+
+// What's read from an export, or why it's refused.
+fn reading(text: Str) -> (List<Entry>, Text) {
+  (parse(text, skip_bad_rows: true).entries catch _ { [] }, when_skipping(text))
+}
+
+test "no invisible character changes what's read, wherever it is in a cell's text" {
+  // Each ~ is a place in a cell's text. The last two exports have no header.
+  pieces = each(
+    export(["~A~,~ ~e~\u{301}~ ~,~N~/~A~,~1~0~,~2~,~re~ar~,~ha~lf~", "~", "~,~ ~,~-~"]),
+    export([`"~A~","~1~""~","~a~,~b~",~,~0~,~,~`, "A,R,\"~a~\r~\n~b~\",~0~0~,0,,", "~,R,~"]),
+    "~\n~si~te~,rack,asset_~tag,position,height,face,depth,~,\"~Si~te~ 2\"\nA,R,T,,0,,,,",
+    "site,~Si~te~\n",
+    "~\n~\n~\r\n~",
+    "\n~ ~,~\n\n\"~\"\n~\n",
+  )
+    .split('~')
+    .list()
+  plain = reading(pieces.join(""))
+  for mark in invisible.chars {
+    expect reading(pieces.join("{mark}")) == plain
+    for at in 1..pieces.size {
+      expect reading("{pieces[..at].join("")}{mark}{pieces[at..].join("")}") == plain
+    }
+  }
+}
+
+test "inside a name, a no-break space is a space, and only the invisible characters are dropped" {
+  for code in 0..=0x10ffff {
+    c = Char.of(u32(code)) else continue
+    expected = if invisible.contains("{c}") {
+      "AB"
+    } else if c == '\u{a0}' {
+      "A B"
+    } else {
+      "A{c}B"
+    }
+
+    expect trim("A{c}B") == expected
+  }
+}
+
+test "an invisible character outside a cell's quotes is in no cell's text, and fails the file" {
+  expect row_refusal("AMS,R1,\u{200e}\"B\",1,1,front,half")
+    == "3: an unquoted cell contains a quote"
+  expect row_refusal("AMS,R1,\"B\"\u{200e},1,1,front,half")
+    == "3: there's text after a cell's closing quote"
 }

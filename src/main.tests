@@ -1,8 +1,9 @@
 // These tests run the real main on a simulated machine.
+import random
 import sim
 import server/scenarios { CommandResult, remove_file, run_command, start_command, write_file }
 import ./model
-import ./samples { export }
+import ./samples { export, invisible }
 
 fn with_exports(scene: fn()) {
   scenarios.run(main, autostart: false, () => {
@@ -816,5 +817,43 @@ test "pasted characters count for nothing in a heading, any cell or --site" with
 
       """
     expect ran.exit_code == 1
+  })
+}
+
+// Puts invisible characters anywhere in the text, and makes some of its spaces no-break ones.
+fn pasted(text: Str, edit rng: random.Rng) -> Text {
+  marks = invisible.char_list()
+  var chars = text.char_list().map(c => if c == ' ' and rng.below(2) == 0 { '\u{a0}' } else { c })
+  for _ in 0..rng.below(3) {
+    chars.insert(rng.below(chars.size + 1), marks[rng.below(marks.size)])
+  }
+
+  chars.map(c => "{c}").join("")
+}
+
+test "pasted characters never change the report" (steps: Steps, typos: Typos, seed: u64)
+    with scenarios {
+  rows = model.with_typos(model.rows_of(steps), typos)
+  scenarios.run(main, autostart: false, () => {
+    // The sites get a space and a separate accent, and each file gets some blank rows.
+    site = "Zu\u{308}rich 2"
+    texts = model.File.all.map(file => {
+      (file.name, "\n{model.file_text(rows, file).replace("ams", site)}\n ,,N/A\n")
+    })
+
+    var rng = random.new(seed)
+    for (file, text) in texts { write_file(file, text) }
+    whole = run_command("a b c")
+    at_site = run_command("--skip-bad-rows --site '{site}' a b c")
+    for (file, text) in texts {
+      lines =
+        text.lines().map(line => line.split(',').map(cell => pasted(cell, edit rng)).join(","))
+      write_file(file, lines.join("\n"))
+    }
+
+    ran = run_command("a b c")
+    expect (ran.stdout, ran.exit_code) == (whole.stdout, whole.exit_code)
+    ran_at_site = run_command("--skip-bad-rows --site '{pasted(site, edit rng)}' a b c")
+    expect (ran_at_site.stdout, ran_at_site.exit_code) == (at_site.stdout, at_site.exit_code)
   })
 }

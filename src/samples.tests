@@ -28,6 +28,11 @@ pub table Placeholder | text: Str {
   question_mark       | "?"
 }
 
+// The characters that count for nothing, as README.md lists them.
+pub const invisible = "\u{ad}\u{61c}\u{200b}\u{200c}\u{200d}\u{200e}\u{200f}"
+  + "\u{202a}\u{202b}\u{202c}\u{202d}\u{202e}\u{2060}\u{2061}\u{2062}\u{2063}\u{2064}"
+  + "\u{2065}\u{2066}\u{2067}\u{2068}\u{2069}\u{feff}"
+
 // The text of an export that has these rows, the first of which is on line 2.
 pub fn export(rows: [Str]) -> Text {
   "site,rack,asset_tag,position,height,face,depth\n" + rows.map(row => "{row}\n").join("")
