@@ -32,6 +32,8 @@
     1 and 4 then cover just that site, and rule 3 covers each tag that's on a device there.
 14. A site with no devices never looks clean.
 15. An export with no rows never looks clean.
+16. Putting one of the invisible characters that README.md lists in a cell's text never changes the
+    report.
 
 ## Other rules
 - The export format is the one in README.md. Positions and heights are whole units, so a half-unit
@@ -40,10 +42,12 @@
 - Each zero-unit row is a device of its own, so a power strip that's listed once for each face has a
   duplicate tag. In its rack it sorts below U1, by file and then by line.
 - Sites, racks, tags, headings, faces and depths are compared without regard to case or to spaces
-  at either end, even zero-width ones. An accented letter may be typed as one character or two.
-  Nothing else is evened out, so R1 and R01 are two racks.
-- `--site NAME` is compared in the same way. A NAME that's only such spaces is blank. A second
-  `--site` is refused even if it names the same site, though `--skip-bad-rows` may be repeated.
+  at either end. An accented letter may be typed as one character or two.
+- `--site NAME` is compared in the same way. A NAME that's only spaces and invisible characters is
+  blank. A second `--site` is refused even if it names the same site, though `--skip-bad-rows` may
+  be repeated.
+- An invisible character outside a cell's quotes isn't in the cell's text. So it fails the file as a
+  misplaced quote, as any other character would, unless it's the file's byte-order mark.
 - A site has no devices if all of its rows are skipped or in failed files. Zero-unit gear counts.
 - A blank tag means "no tag", and so do the placeholders `N/A`, `NA`, `none`, `null`, `unknown`,
   `TBD`, `-` and `?`. They're compared as tags are, and have to be the whole cell.

@@ -62,6 +62,12 @@ The placeholders are `N/A`, `NA`, `none`, `null`, `unknown`, `TBD`, `-` and `?`,
 with any spaces at either end. Each is the same as a blank tag, and is shown as "no tag". Only a
 whole cell counts, so `NA-1` and `--` are tags. Sites and racks may have these names.
 
+Pasted text can bring invisible characters with it. These count for nothing, wherever they are in a
+cell's text or in the NAME of `--site`: U+00AD, U+061C, U+200B to U+200F, U+202A to U+202E, U+2060
+to U+2069, and U+FEFF. A no-break space (U+00A0) there is read and shown as a plain space. File
+names stay as they are. Other look-alikes still differ, so R1 and R01 are two racks, and an overlap
+between them is missed.
+
 An export with no rows below its header, or only blank ones, fails whatever the options:
 
     Not audited: fra.csv: there are no rows below the header
@@ -197,6 +203,8 @@ names are the same, gathering all the files' devices, and wording and printing t
 - Which site a NAME picks, that a blank or second one is refused, and that the "No devices" line is
   printed.
 - That a placeholder is read just as a blank tag is.
+- That invisible characters and no-break spaces don't change the report. One test pastes them all
+  over generated exports, and another tries each invisible one in every kind of cell.
 - That two names look like the same file just when they are. One test changes a file before each of
   the program's file operations in turn.
 - That each file that's kept is read, that its devices are the ones that get compared, and that a

@@ -84,7 +84,9 @@ fn read_header(text: Str) -> Sheet {
     break
   }
 
-  headings = rows.row.map(heading => unicode.name_key(trim(heading)))
+  if is_blank(rows, tag_place: none) { fail no_header(text) }
+
+  headings = rows.row.map(heading => unicode.name_key(tidy(heading)))
   if Column.all.any(column => headings.count(heading => heading == column.name) > 1) {
     fail csv.ParseError { line: rows.line, kind: :duplicate_column }
   }
@@ -97,11 +99,20 @@ fn read_header(text: Str) -> Sheet {
   Sheet { rows, width: headings.size, places }
 }
 
+// Blames the last row of a file whose rows are all blank. The reader passes over an empty line, so
+// it has to pass over one with only invisible characters too.
+fn no_header(text: Str) -> InvalidExport {
+  plain = without_pasted(text)
+  var rows = csv.reader(plain, ',')
+  while rows.next() {}
+  invalid(rows, "the header has no site column")
+}
+
 // A spreadsheet saves blank rows as lines of commas. A placeholder for the tag leaves a row blank,
 // but no cell is the tag until the header has been read.
 fn is_blank(rows: csv.Reader, tag_place: Size?) -> Bool {
   for place, value in rows.row {
-    written = trim(value)
+    written = tidy(value)
     is_empty = if place == tag_place { read_tag(written) is none } else { written.is_empty() }
     if not is_empty { return false }
   }
@@ -176,14 +187,27 @@ fn read_count(sheet: Sheet, column: Column) -> Int {
   fail invalid(sheet.rows, "{column.name} must be a whole number from 1 up")
 }
 
-fn cell(sheet: Sheet, column: Column) -> Str { trim(sheet.rows.row[sheet.places[Int(column)]]) }
+fn cell(sheet: Sheet, column: Column) -> Text { tidy(sheet.rows.row[sheet.places[Int(column)]]) }
 
-// Unlike `unicode.trim`, this also drops the zero-width spaces that come with pasted text.
-pub fn trim(value: Str) -> Str {
-  unicode.trim_where(
-    value,
-    c => c.is_space() or c is '\u{200b}'..='\u{200d}' | '\u{2060}' | '\u{feff}',
-  )
+// The text of a cell, or of --site, as it's compared and shown.
+pub fn tidy(value: Str) -> Text {
+  // Nearly every cell is ASCII, which has no pasted characters to look for.
+  if value.is_ascii() { unicode.trim(value) } else { unicode.trim(without_pasted(value)) }
+}
+
+// Drops the invisible characters that come with pasted text, and makes a no-break space plain.
+fn without_pasted(value: Str) -> Text {
+  var plain = ""
+  for c in value.chars {
+    match c {
+      '\u{ad}' | '\u{61c}' | '\u{feff}' => {}
+      '\u{200b}'..='\u{200f}' | '\u{202a}'..='\u{202e}' | '\u{2060}'..='\u{2069}' => {}
+      '\u{a0}' => plain.push(' ')
+      else => plain.push_char(c)
+    }
+  }
+
+  plain
 }
 
 fn invalid(row: csv.Reader, reason: Str) -> InvalidExport {

@@ -397,7 +397,7 @@ test "inside a name, a no-break space is a space, and only the invisible charact
       "A{c}B"
     }
 
-    expect trim("A{c}B") == expected
+    expect tidy("A{c}B") == expected
   }
 }
 

@@ -24,7 +24,7 @@ data Options {
 }
 
 type Files = List<cli.File> where it.size > 0
-type SiteName = Text where not exports.trim(it).is_empty(), "can't be blank"
+type SiteName = Text where not exports.tidy(it).is_empty(), "can't be blank"
 
 Options is cli.Cli { files as "FILE", site as "--site NAME" }
 
@@ -34,7 +34,7 @@ fn Options.skips_bad_rows(self) -> Bool { not @skip_bad_rows.is_empty() }
 fn Options.scope(self) -> Scope {
   claim (result == :all_sites) == (@site is none)
 
-  if @site is some(typed) { :site(Name(exports.trim(typed))) } else { :all_sites }
+  if @site is some(typed) { :site(Name(exports.tidy(typed))) } else { :all_sites }
 }
 
 fn exit_code(outcome: Report) -> u8 {
