@@ -857,3 +857,44 @@ test "pasted characters never change the report" (steps: Steps, typos: Typos, se
     expect (ran_at_site.stdout, ran_at_site.exit_code) == (at_site.stdout, at_site.exit_code)
   })
 }
+
+test "a ditto mark for a site fails its file, but one in a name or a note doesn't" with scenarios {
+  with_exports(() => {
+    write_file("ams.csv", export(["AMS,R1,A-1,1,2,front,full", `"""","""",A-2,1,2,front,full`]))
+    rows = [`FRA,"19""",F-1,1,1,front,full,spare`, `FRA,"19""",F-2,2,1,front,full,""""`]
+    write_file("fra.csv", "{with_notes}{rows.join("\n")}\n")
+    ran = run_command("ams.csv fra.csv")
+    expect ran.stdout == """
+      Not audited: ams.csv: line 3: site is a ditto mark
+      Audited 2 devices in 1 file: {nothing_found} 1 file failed.
+
+      """
+    expect ran.exit_code == 2
+  })
+}
+
+test "a row with a ditto mark can be skipped, and gets one reason" with scenarios {
+  with_exports(() => {
+    write_file("ams.csv", export([
+      "AMS,R1,A-1,1,2,front,full",
+      `AMS,R1,"""",1,2,rear,full`,
+      `AMS," "" ",P-1,,0,,`,
+      "AMS,R1,”,U5,1,front,full",
+      "“,,A-3,6,1,front,full",
+      `,"""",A-4,7,1,front,full`,
+      `AMS,R1,A-5,"""",1,front,full`,
+    ]))
+    ran = run_command("--skip-bad-rows ams.csv")
+    expect ran.stdout == """
+      Skipped: ams.csv: line 3: asset_tag is a ditto mark
+      Skipped: ams.csv: line 4: rack is a ditto mark
+      Skipped: ams.csv: line 5: asset_tag is a ditto mark
+      Skipped: ams.csv: line 6: site is a ditto mark
+      Skipped: ams.csv: line 7: site is blank
+      Skipped: ams.csv: line 8: position must be a whole number from 1 up
+      Audited 1 device in 1 file: {nothing_found} 6 rows skipped.
+
+      """
+    expect ran.exit_code == 2
+  })
+}
