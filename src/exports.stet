@@ -45,9 +45,22 @@ pub fn parse(text: Str, skip_bad_rows: Bool = false) -> Rows {
     result.entries.size + result.skipped.size == read_entry.calls.size
   }
 
+  // No device is put in a site or a rack, or given a tag, that only stands for another row's.
+  claim if succeeds {
+    every entry in result.entries { not has_ditto(entry) }
+  }
+
   read_rows(text, skip_bad_rows) catch csv.ParseError(problem) {
     fail InvalidExport { line: problem.line, reason: "{problem.kind.message()}" }
   }
+}
+
+spec fn has_ditto(entry: Entry) -> Bool {
+  is_ditto(entry.site) or is_ditto(entry.rack) or (entry.tag is some(tag) and is_ditto(tag))
+}
+
+spec fn is_ditto(name: Name) -> Bool {
+  name.written == "\"" or name.written == "“" or name.written == "”"
 }
 
 // The names are the headings. An export may have them in any order, and others beside them.

@@ -407,3 +407,26 @@ test "an invisible character outside a cell's quotes is in no cell's text, and f
   expect row_refusal("AMS,R1,\"B\"\u{200e},1,1,front,half")
     == "3: there's text after a cell's closing quote"
 }
+
+const quoted_dittos: List<Text> = [`""`, "“", "”"]
+
+test "a ditto mark for a site, a rack or a tag makes any row bad, with that column's reason" {
+  space = each("", " ", "\u{a0}", "\u{200e} ")
+  ditto = "\"{space}{each(quoted_dittos)}{space}\""
+  rest = each("1,1,front,half", ",0,,", "U1,x,side,deep")
+  expect row_refusal("{ditto},,{ditto},{rest}") == "3: site is a ditto mark"
+  expect row_refusal("AMS,{ditto},{ditto},{rest}") == "3: rack is a ditto mark"
+  expect row_refusal("AMS,R1,{ditto},{rest}") == "3: asset_tag is a ditto mark"
+  expect row_refusal("AMS,,{ditto},{rest}") == "3: rack is blank"
+  expect row_refusal("{ditto},R1,A,{rest},")
+    == "3: a row has a different number of cells than the header"
+}
+
+test "a ditto mark is fine as part of a name, or in a cell that isn't read" {
+  ditto = each(quoted_dittos)
+  quoted = each("19{ditto}", "{ditto}{ditto}", "{ditto} {ditto}", "'", "\u{3003}")
+  name = quoted.replace(`""`, `"`)
+  row = [quoted, quoted, quoted, "", "0", ditto, ditto, ditto].map(value => "\"{value}\"").join(",")
+  expect entries_in("{with_notes}{row}\n")
+    == [Entry { ..zero_unit(2, name), site: Name(name), rack: Name(name) }]
+}

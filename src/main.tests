@@ -831,6 +831,12 @@ fn pasted(text: Str, edit rng: random.Rng) -> Text {
   chars.map(c => "{c}").join("")
 }
 
+// The text of a quoted cell is inside its quotes.
+fn pasted_cell(cell: Str, edit rng: random.Rng) -> Text {
+  if cell != `""""` { return pasted(cell, edit rng) }
+  "\"{pasted(`"`, edit rng).replace(`"`, `""`)}\""
+}
+
 test "pasted characters never change the report" (steps: Steps, typos: Typos, seed: u64)
     with scenarios {
   rows = model.with_typos(model.rows_of(steps), typos)
@@ -847,7 +853,7 @@ test "pasted characters never change the report" (steps: Steps, typos: Typos, se
     at_site = run_command("--skip-bad-rows --site '{site}' a b c")
     for (file, text) in texts {
       lines =
-        text.lines().map(line => line.split(',').map(cell => pasted(cell, edit rng)).join(","))
+        text.lines().map(line => line.split(',').map(cell => pasted_cell(cell, edit rng)).join(","))
       write_file(file, lines.join("\n"))
     }
 

@@ -18,6 +18,9 @@ pub type Kind = mounted | zero_unit(has_position: Bool) | bad(Typo)
 pub table Typo | column: Size | typed: Str | reason: Str {
   site         | 0            | ""         | "site is blank"
   rack         | 1            | " "        | "rack is blank"
+  site_ditto   | 0            | `""""`     | "site is a ditto mark"
+  rack_ditto   | 1            | " “"       | "rack is a ditto mark"
+  tag_ditto    | 2            | "” "       | "asset_tag is a ditto mark"
   position     | 3            | "U1"       | "position must be a whole number from 1 up"
   height       | 4            | "0"        | "height must be a whole number from 1 up"
   face         | 5            | "back"     | "face must be front or rear"

@@ -18,6 +18,9 @@ DITTO_MARKS = 'a,b,c,",e,f,g,h\n' * 2
 TYPOS = [
     ({"site": ""}, "site is blank"),
     ({"rack": ""}, "rack is blank"),
+    ({"site": "”"}, "site is a ditto mark"),
+    ({"rack": '"'}, "rack is a ditto mark"),
+    ({"asset_tag": '"'}, "asset_tag is a ditto mark"),
     ({"position": "U3"}, "position must be a whole number from 1 up"),
     ({"position": 3, "height": 0}, "height must be a whole number from 1 up"),
     ({"position": 3, "height": 1, "face": "back"}, "face must be front or rear"),
