@@ -61,8 +61,8 @@
 - Rows for the same site and rack are one rack, even if they're in different files.
 - Without `--skip-bad-rows`, one bad row fails its whole file. The report gives the first such line,
   and uses none of that file's devices. A file with nothing in it fails for its lack of a header.
-- A row with several faults gets one reason: the first of its number of cells, site, rack, position,
-  height, face and depth. A position and height that are too large make a bad row too.
+- A row with several faults gets one reason: the first of its number of cells, site, rack, tag,
+  position, height, face and depth. A position and height that are too large make a bad row too.
 - A row's cells are counted first. Next comes the limit on commas in a row of several lines, and
   then its headings or values. A line ends at LF or CR LF, so a lone CR in quotes doesn't end one.
 - A header that repeats one of the seven columns fails its file. Other headings may repeat.

@@ -72,6 +72,11 @@ An export with no rows below its header, or only blank ones, fails whatever the 
 
     Not audited: fra.csv: there are no rows below the header
 
+A ditto mark makes a row bad, even for zero-unit gear, if it's all that the site, rack or tag holds
+apart from spaces at either end. That's `"`, which a spreadsheet saves as `""""`, or `“` or `”`. The
+reason is `site is a ditto mark`, `rack is a ditto mark` or `asset_tag is a ditto mark`. `19"` is a
+name, and a quoted ditto mark in a column of notes is fine.
+
 A full-depth device may have one row, or a row for each face with the same site, rack and tag.
 
 A row whose height is 0, and whose position is blank or 0, is zero-unit gear, such as a power strip.
@@ -94,10 +99,11 @@ one in the header is closed in an earlier column, which makes the header wider.
 
 ## Skipping bad rows
 
-A row is bad if it has the wrong number of cells, a blank site or rack, or a position, height, face
-or depth that the table above doesn't allow. One bad row fails its whole file, unless you give
-`--skip-bad-rows`, before or after the files. Each bad row is then skipped, and the rest of its file
-is audited. Skipped rows are listed after the findings, by file and by first line:
+A row is bad if it has the wrong number of cells, a blank site or rack, a ditto mark for its site,
+rack or tag, or a position, height, face or depth that the table above doesn't allow. One bad row
+fails its whole file, unless you give `--skip-bad-rows`, before or after the files. Each bad row is
+then skipped, and the rest of its file is audited. Skipped rows are listed after the findings, by
+file and by first line:
 
     Skipped: examples/lhr.csv: line 2: position must be a whole number from 1 up
     Audited 6 devices in 3 files: 1 duplicate tag, 1 overlap, 1 face mismatch. 1 row skipped.
@@ -178,6 +184,8 @@ names are the same, gathering all the files' devices, and wording and printing t
 - Unless its file fails, each row that's checked for bad values is either used or listed as skipped,
   and not both. That every row which isn't blank gets that check is only tested.
 - Without `--skip-bad-rows`, no row is skipped.
+- No row that's used has just a ditto mark as its site, rack or tag. Dropping the spaces around one,
+  and the reason that's given, are only tested.
 - Unless writing fails, each finding is passed on to be printed, with every row of its devices. So
   is each skipped row and failed file that the report holds. The wording can't depend on the clock,
   or on anything else outside the report.

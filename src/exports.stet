@@ -140,7 +140,7 @@ fn read_entry(sheet: Sheet) -> Entry {
     line: row.line,
     site: read_name(sheet, :site) else fail invalid(row, "site is blank"),
     rack: read_name(sheet, :rack) else fail invalid(row, "rack is blank"),
-    tag: read_tag(cell(sheet, :asset_tag)),
+    tag: read_tag(name_cell(sheet, :asset_tag)),
     mount: if is_zero_unit(sheet) { none } else { read_mount(sheet) },
   }
 }
@@ -183,8 +183,15 @@ fn check_width(rows: csv.Reader, width: Size) {
 }
 
 fn read_name(sheet: Sheet, column: Column) -> Name? {
-  written = cell(sheet, column)
+  written = name_cell(sheet, column)
   if written.is_empty() { none } else { Name(written) }
+}
+
+// A ditto mark isn't read as the name above it, since the rows may have been sorted or filtered.
+fn name_cell(sheet: Sheet, column: Column) -> Text {
+  written = cell(sheet, column)
+  if written is "\"" | "“" | "”" { fail invalid(sheet.rows, "{column.name} is a ditto mark") }
+  written
 }
 
 // What sites write for a missing tag. These are in lower case, as a Name's key is.
