@@ -904,3 +904,41 @@ test "a row with a ditto mark can be skipped, and gets one reason" with scenario
     expect ran.exit_code == 2
   })
 }
+
+test "a rear is joined to the front at its position, even if their heights differ" with scenarios {
+  with_exports(() => {
+    write_file("ams.csv", export([
+      "AMS,R1,A-1,1,2,front,full",
+      "AMS,R1,A-1,10,2,front,full",
+      "AMS,R1,A-1,10,1,rear,full",
+      "AMS,R2,B-1,5,2,front,full",
+      "AMS,R2,B-1,5,1,rear,full",
+      "AMS,R2,B-1,5,2,rear,full",
+    ]))
+    ran = run_command("ams.csv")
+    expect ran.stdout == """
+      Duplicate tag A-1
+        site AMS, rack R1, line 2 of ams.csv: A-1, U1-U2 front, full depth
+        site AMS, rack R1, line 3 of ams.csv: A-1, U10-U11 front, full depth
+        site AMS, rack R1, line 4 of ams.csv: A-1, U10 rear, full depth
+
+      Duplicate tag B-1
+        site AMS, rack R2, line 5 of ams.csv: B-1, U5-U6 front, full depth
+        site AMS, rack R2, line 7 of ams.csv: B-1, U5-U6 rear, full depth
+        site AMS, rack R2, line 6 of ams.csv: B-1, U5 rear, full depth
+
+      Overlapping devices
+        site AMS, rack R2, line 5 of ams.csv: B-1, U5-U6 front, full depth
+        site AMS, rack R2, line 7 of ams.csv: B-1, U5-U6 rear, full depth
+        site AMS, rack R2, line 6 of ams.csv: B-1, U5 rear, full depth
+
+      Front and rear disagree
+        site AMS, rack R1, line 3 of ams.csv: A-1, U10-U11 front, full depth
+        site AMS, rack R1, line 4 of ams.csv: A-1, U10 rear, full depth
+
+      Audited 4 devices in 1 file: 2 duplicate tags, 1 overlap, 1 face mismatch.
+
+      """
+    expect ran.exit_code == 1
+  })
+}
