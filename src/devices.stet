@@ -42,6 +42,13 @@ pub fn assemble(file: Str, listed: [Entry]) -> List<Device> {
     }
   }
 
+  // If they're at one position, at least one of them is joined to a face at that position.
+  claim every a in result {
+    every b in result {
+      if are_level(a.entry, b.rear else b.entry) { is_level_pair(a) or is_level_pair(b) }
+    }
+  }
+
   // Faces that agree are joined first, so that two sound devices which share a tag and a rack
   // aren't crossed with each other and reported as mismatched.
   var devices = List<Device>()
@@ -109,6 +116,14 @@ spec fn agree(front: Entry, rear: Entry) -> Bool {
 
 spec fn is_sound_pair(device: Device) -> Bool {
   device.rear is some(rear) and rear.span() == device.entry.span()
+}
+
+spec fn are_level(front: Entry, rear: Entry) -> Bool {
+  belong_together(front, rear) and front.span()?.bottom == rear.span()?.bottom
+}
+
+spec fn is_level_pair(device: Device) -> Bool {
+  device.rear is some(rear) and rear.span()?.bottom == device.entry.span()?.bottom
 }
 
 // How many of the devices have this entry.

@@ -44,7 +44,19 @@ test "two sound devices that share a tag aren't crossed" {
   expect joined([fronts[0], fronts[1], rears[0], rears[1]]) == "2=5 3=4"
 }
 
+test "each step of joining goes in the order of the lines" {
+  // The first and last fronts are alike, so the step before would list them together.
+  (bottom, top, unit) = each((5, 7, 5), (1, 2, 9))
+  fronts: List<Entry> = [
+    entry(2, "A", 5, 6, :front, :full),
+    entry(3, "A", bottom, top, :front, :full),
+    entry(4, "A", 5, 6, :front, :full),
+  ]
+  expect joined(fronts + [full(5, "A", unit, :rear), full(6, "A", unit, :rear)]) == "2!5 3!6 4"
+}
+
 test "faces without a tag are joined only if they agree" {
+  expect joined([full(2, "", 1, :front), entry(3, "", 1, 2, :rear, :full)]) == "2 3"
   expect joined([full(2, "", 1, :front), full(3, "", 1, :rear)]) == "2=3"
   expect joined([full(2, "", 1, :front), full(3, "", 2, :rear)]) == "2 3"
 }

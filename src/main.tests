@@ -109,6 +109,12 @@ test "the report matches a plain model" (steps: Steps) with scenarios {
   scenarios.run(main, autostart: false, () => expect_as_modeled(model.rows_of(steps)))
 }
 
+test "so does a report on faces that could be joined in several ways" (steps: Steps)
+    with scenarios {
+  rows = model.as_rivals(model.rows_of(steps))
+  scenarios.run(main, autostart: false, () => expect_as_modeled(rows))
+}
+
 type Typos = List<(u8, model.Typo)> where it.size <= 6
 
 test "so does a report that skips rows" (steps: Steps, typos: Typos) with scenarios {

@@ -72,6 +72,15 @@ pub fn rows_of(steps: [Step]) -> List<Row> {
   rows
 }
 
+// Puts all the rows in one rack at full depth, with one tag or none, so that their faces can be
+// joined in many ways.
+pub fn as_rivals(rows: [Row]) -> List<Row> {
+  rows.map(row => {
+    tag: Tag? = if row.tag is none { none } else { :t1 }
+    Row { ..row, file: :a, site: :ams, rack: :r1, tag, depth: :full }
+  })
+}
+
 pub fn file_text(rows: [Row], file: File) -> Text {
   lines = rows.filter(row => row.file == file).map(row => {
     tag = row.tag?.name else row.placeholder?.text else ""
@@ -103,7 +112,16 @@ fn collide(a: Row, b: Row) -> Bool {
     and (a.face == b.face or a.depth == :full or b.depth == :full)
 }
 
-fn can_join(front: Row, rear: Row, must_agree: Bool) -> Bool {
+// The steps in which faces are joined, in order.
+type Joining = same_position_and_height | same_position | the_rest
+
+fn can_join(front: Row, rear: Row, joining: Joining) -> Bool {
+  is_close_enough = match joining {
+    :same_position_and_height => front.position == rear.position and front.height == rear.height
+    :same_position => front.position == rear.position
+    :the_rest => true
+  }
+
   front.file == rear.file
     and front.kind == :mounted
     and rear.kind == :mounted
@@ -113,7 +131,8 @@ fn can_join(front: Row, rear: Row, must_agree: Bool) -> Bool {
     and rear.face == :rear
     and front.depth == :full
     and rear.depth == :full
-    and (units(front) == units(rear) or (not must_agree and front.tag is not none))
+    and (units(front) == units(rear) or front.tag is not none)
+    and is_close_enough
 }
 
 // Each device is a list of its lines, with the front first.
@@ -124,12 +143,12 @@ fn devices_of(rows: [Row]) -> List<List<Line>> {
     found.push([Line { number: 2 + rows[..i].count(other => other.file == row.file), row }])
   }
 
-  for must_agree in [true, false] {
+  for joining in Joining.all {
     for i in 0..found.size {
       for j in 0..found.size {
         if found[i].size == 1
             and found[j].size == 1
-            and can_join(found[i][0].row, found[j][0].row, must_agree) {
+            and can_join(found[i][0].row, found[j][0].row, joining) {
           rear = found[j].remove(0)
           found[i].push(rear)
         }

@@ -101,10 +101,9 @@ def join(rows):
     for (_, _, tag), left in groups.items():
         fronts = [row for row in left if row.height and (row.depth, row.face) == ("full", "front")]
         rears = [row for row in left if row.height and (row.depth, row.face) == ("full", "rear")]
-        for must_agree in [True, False] if tag else [True]:
+        for alike in [units, lambda row: row.position, lambda row: True] if tag else [units]:
             for front, rear in itertools.product(fronts, rears):
-                can_join = units(front) == units(rear) or not must_agree
-                if can_join and front in left and rear in left:
+                if alike(front) == alike(rear) and front in left and rear in left:
                     left.remove(front)
                     left.remove(rear)
                     yield front, rear
