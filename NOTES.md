@@ -34,6 +34,8 @@
 15. An export with no rows never looks clean.
 16. Putting one of the invisible characters that README.md lists in a cell's text never changes the
     report.
+17. If a matching front and rear are at the same position, at least one of them is joined to a face
+    at that position.
 
 ## Other rules
 - The export format is the one in README.md. Positions and heights are whole units, so a half-unit
@@ -52,10 +54,11 @@
 - A blank tag means "no tag", and so do the placeholders `N/A`, `NA`, `none`, `null`, `unknown`,
   `TBD`, `-` and `?`. They're compared as tags are, and have to be the whole cell.
 - A front and a rear in different racks are two devices, so their tag is a duplicate.
-- A front and a rear are joined only within one file. If a rack has several with one tag, those at
-  the same position are joined first, and the rest in the order of their lines.
-- A front and a rear with no tag are one device only if their positions agree, so a mismatch can't
-  be found without a tag.
+- A front and a rear are joined only within one file. If a rack has several with one tag, those with
+  the same position and height are joined first, then those with the same position, and then the
+  rest. Each step goes in the order of the lines.
+- A front and a rear with no tag are one device only if they take the same units, so a mismatch
+  can't be found without a tag.
 - Faces that start at the same unit but differ in height are a mismatch too.
 - A device whose faces disagree is checked for overlaps at both positions.
 - Rows for the same site and rack are one rack, even if they're in different files.

@@ -156,8 +156,9 @@ names are the same, gathering all the files' devices, and wording and printing t
 - Two rows are one device only if they're a matching front and rear: both full depth, in one file,
   and with the same site, rack and tag. With no tag, they also have to take the same units.
 - A matching front and rear are one device if neither matches another row. Where there's a choice,
-  they're never both left single, and if they take the same units, at least one of them is in a
-  device whose faces agree. Beyond that, which front gets which rear is only tested.
+  they're never both left single. If they're at the same position, at least one of them is joined to
+  a face at that position, and if they take the same units, at least one of them is in a device
+  whose faces agree. Beyond that, which front gets which rear is only tested.
 - A zero-unit row is never joined to another.
 
 **Proved, about the findings:**

@@ -1,5 +1,5 @@
 // A device has one entry, or two if it's full depth and its export lists both of its faces.
-import ./entries { Entry, Face, RackId, Span, Unit }
+import ./entries { Entry, Face, RackId, Unit }
 
 // If the device has two entries, `entry` is its front.
 pub type Device {
@@ -49,16 +49,12 @@ pub fn assemble(file: Str, listed: [Entry]) -> List<Device> {
     }
   }
 
-  // Faces that agree are joined first, so that two sound devices which share a tag and a rack
-  // aren't crossed with each other and reported as mismatched.
+  // The faces that are most alike are joined first, so that two devices which share a tag and a
+  // rack aren't crossed with each other.
   var devices = List<Device>()
-  var unpaired = join_faces(file, listed, true, edit devices)
-  unpaired.sort_by(entry => entry.line)
-  prove every a in unpaired {
-    every b in unpaired { not agree(a, b) }
-  }
-
-  single = join_faces(file, unpaired, false, edit devices)
+  unequal = join_faces(file, listed, :same_units, edit devices)
+  apart = join_faces(file, unequal, :same_position, edit devices)
+  single = join_faces(file, apart, :anywhere, edit devices)
 
   spec joined = devices
   for at, entry in single {
@@ -131,11 +127,23 @@ spec fn holders(devices: [Device], entry: Entry) -> Int {
   devices.count(device => device.entry == entry or device.rear == entry)
 }
 
-// Adds a device for each front and rear that it can join. Returns the entries that are left.
+// How alike a front and a rear have to be for one step to join them.
+type Likeness = same_units | same_position | anywhere
+
+spec fn are_alike(front: Entry, rear: Entry, likeness: Likeness) -> Bool {
+  match likeness {
+    :same_units => front.span() == rear.span()
+    :same_position => front.span()?.bottom == rear.span()?.bottom
+    :anywhere => true
+  }
+}
+
+// Adds a device for each front and rear that it can join. Returns the entries that are left, in the
+// order of their lines.
 fn join_faces(
   file: Str,
   listed: [Entry],
-  must_agree: Bool,
+  likeness: Likeness,
   edit devices: List<Device>,
 ) -> List<Entry> {
   claim every entry: Entry {
@@ -144,62 +152,66 @@ fn join_faces(
   }
 
   claim every entry in result { listed.has(entry) }
-  claim has_no_pair(result, must_agree)
+  claim has_no_pair(result, likeness)
   claim every device in devices {
-    (old devices).has(device) or is_joined_from(device, file, listed, must_agree)
+    (old devices).has(device) or is_joined_from(device, file, listed, likeness)
   }
 
   var left = List<Entry>()
-  groups = listed.group_by(entry => join_key(entry, must_agree))
+  groups = listed.group_by(entry => join_key(entry, likeness))
   for _, group in groups {
     invariant every entry: Entry {
       holders(devices, entry) + left.count_of(entry)
         == holders(old devices, entry)
-          + if _rest.has(join_key(entry, must_agree)) { 0 } else { listed.count_of(entry) }
+          + if _rest.has(join_key(entry, likeness)) { 0 } else { listed.count_of(entry) }
     }
 
     invariant every entry in left {
-      listed.has(entry) and not _rest.has(join_key(entry, must_agree))
+      listed.has(entry) and not _rest.has(join_key(entry, likeness))
     }
 
-    invariant has_no_pair(left, must_agree)
+    invariant has_no_pair(left, likeness)
     invariant every device in devices {
-      (old devices).has(device) or is_joined_from(device, file, listed, must_agree)
+      (old devices).has(device) or is_joined_from(device, file, listed, likeness)
     }
 
     left.append(pair_faces(file, group, edit devices))
   }
 
+  left.sort_by(entry => entry.line)
   left
 }
 
-// Without a tag, nothing says that entries at different positions are one device.
-fn join_key(entry: Entry, must_agree: Bool) -> (RackId, Text?, Span?) {
-  span = if must_agree or entry.tag is none { entry.span() } else { none }
-  (entry.rack_id(), entry.tag?.key, span)
+// Entries that can be joined have the same key. One that isn't full depth never can, and has none.
+fn join_key(entry: Entry, likeness: Likeness) -> (RackId, Text?, Unit?, Unit?)? {
+  if entry.mount?.depth != :full { return none }
+
+  // Without a tag, nothing says that entries on different units are one device.
+  needed = if entry.tag is none { Likeness.same_units } else { likeness }
+  bottom = if needed == :anywhere { none } else { entry.span()?.bottom }
+  top = if needed == :same_units { entry.span()?.top } else { none }
+  (entry.rack_id(), entry.tag?.key, bottom, top)
 }
 
-spec fn has_no_pair(listed: [Entry], must_agree: Bool) -> Bool {
+spec fn has_no_pair(listed: [Entry], likeness: Likeness) -> Bool {
   every a in listed {
-    every b in listed {
-      not belong_together(a, b) or (must_agree and a.span() != b.span())
-    }
+    every b in listed { not belong_together(a, b) or not are_alike(a, b, likeness) }
   }
 }
 
-spec fn is_joined_from(device: Device, file: Str, listed: [Entry], must_agree: Bool) -> Bool {
+spec fn is_joined_from(device: Device, file: Str, listed: [Entry], likeness: Likeness) -> Bool {
   device.file == file
     and listed.has(device.entry)
     and device.rear is some(rear)
     and listed.has(rear)
-    and (rear.span() == device.entry.span() or not must_agree)
+    and are_alike(device.entry, rear, likeness)
 }
 
 // Joins the first full-depth front with the first full-depth rear, the second with the second, and
 // so on. Returns the entries that are left.
 fn pair_faces(file: Str, group: [Entry], edit devices: List<Device>) -> List<Entry> {
   proved require every a in group {
-    every b in group { join_key(a, false) == join_key(b, false) }
+    every b in group { join_key(a, :anywhere) == join_key(b, :anywhere) }
   }
 
   claim every entry: Entry {
@@ -208,10 +220,13 @@ fn pair_faces(file: Str, group: [Entry], edit devices: List<Device>) -> List<Ent
   }
 
   claim every entry in result { group.has(entry) }
-  claim has_no_pair(result, false)
+  claim has_no_pair(result, :anywhere)
   claim every device in devices {
-    (old devices).has(device) or is_joined_from(device, file, group, false)
+    (old devices).has(device) or is_joined_from(device, file, group, :anywhere)
   }
+
+  // This is common, and saves copying the entry at each step.
+  if group.size == 1 { return group }
 
   fronts = group.filter(entry => entry.is_full_depth(:front))
   rears = group.filter(entry => entry.is_full_depth(:rear))
