@@ -948,3 +948,17 @@ test "a rear is joined to the front at its position, even if their heights diffe
     expect ran.exit_code == 1
   })
 }
+
+test "#N/A is no tag, so it makes no mismatch or duplicate" with scenarios {
+  with_exports(() => {
+    write_file("ams.csv", export([
+      "AMS,R1,#N/A,1,2,front,full",
+      "AMS,R1,#N/A,5,2,rear,full",
+      "AMS,R2, #n/a ,1,1,front,full",
+      ",,#N/A,,,,",
+      "AMS,R2,,1,1,rear,full",
+    ]))
+    ran = run_command("ams.csv")
+    expect ran.stdout == "Audited 3 devices in 1 file: {nothing_found}\n" and ran.exit_code == 0
+  })
+}
