@@ -19,6 +19,7 @@ pub fn zero_unit(line: Size, tag: Str) -> Entry {
 // The words that mean "no tag", as README.md lists them.
 pub table Placeholder | text: Str {
   n_slash_a           | "N/A"
+  failed_lookup       | "#N/A"
   na                  | "NA"
   none_word           | "none"
   null                | "null"

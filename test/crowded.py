@@ -12,7 +12,7 @@ from collections import defaultdict, namedtuple
 
 COLUMNS = ["site", "rack", "asset_tag", "position", "height", "face", "depth", "notes"]
 Row = namedtuple("Row", ["file", "line", *COLUMNS])
-PLACEHOLDERS = ["N/A", "NA", "none", "null", "unknown", "TBD", "-", "?"]
+PLACEHOLDERS = ["N/A", "#N/A", "NA", "none", "null", "unknown", "TBD", "-", "?"]
 CUT_SHORT = "cut,short\n"
 DITTO_MARKS = 'a,b,c,",e,f,g,h\n' * 2
 TYPOS = [
