@@ -51,8 +51,8 @@
 - An invisible character outside a cell's quotes isn't in the cell's text. So it fails the file as a
   misplaced quote, as any other character would, unless it's the file's byte-order mark.
 - A site has no devices if all of its rows are skipped or in failed files. Zero-unit gear counts.
-- A blank tag means "no tag", and so do the placeholders `N/A`, `NA`, `none`, `null`, `unknown`,
-  `TBD`, `-` and `?`. They're compared as tags are, and have to be the whole cell.
+- A blank tag means "no tag", and so do the placeholders `N/A`, `#N/A`, `NA`, `none`, `null`,
+  `unknown`, `TBD`, `-` and `?`. They're compared as tags are, and have to be the whole cell.
 - A front and a rear in different racks are two devices, so their tag is a duplicate.
 - A front and a rear are joined only within one file. If a rack has several with one tag, those with
   the same position and height are joined first, then those with the same position, and then the

@@ -58,8 +58,8 @@ An export is UTF-8 CSV with a header. It needs these columns, in any order, and 
 | `face` | `front` or `rear` |
 | `depth` | `full` or `half` |
 
-The placeholders are `N/A`, `NA`, `none`, `null`, `unknown`, `TBD`, `-` and `?`, in any case and
-with any spaces at either end. Each is the same as a blank tag, and is shown as "no tag". Only a
+The placeholders are `N/A`, `#N/A`, `NA`, `none`, `null`, `unknown`, `TBD`, `-` and `?`, in any case
+and with any spaces at either end. Each is the same as a blank tag, and is shown as "no tag". Only a
 whole cell counts, so `NA-1` and `--` are tags. Sites and racks may have these names.
 
 Pasted text can bring invisible characters with it. These count for nothing, wherever they are in a

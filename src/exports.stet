@@ -195,7 +195,7 @@ fn name_cell(sheet: Sheet, column: Column) -> Text {
 }
 
 // What sites write for a missing tag. These are in lower case, as a Name's key is.
-const placeholders: List<Text> = ["n/a", "na", "none", "null", "unknown", "tbd", "-", "?"]
+const placeholders: List<Text> = ["n/a", "#n/a", "na", "none", "null", "unknown", "tbd", "-", "?"]
 
 fn read_tag(written: Str) -> Name? {
   tag = Name(written)
