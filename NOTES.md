@@ -1,12 +1,7 @@
 # Notes
 
 ## Open questions
-- With `--site`, should a tag that's on one device there and one elsewhere be shown? The ticket has
-  no such case. Today it is, with the other site's lines too, since rule 3 asks for every place and
-  the crew may have the wrong label. So it's in both sites' reports.
-- With `--site`, should a skipped row that names another site be left out? Today every skipped row
-  and failed file is listed, and exits with 2, as rules 7 and 10 ask. A bad row's site can't be
-  trusted. So one site's bad row shows in each site's report, if its file is among those named.
+None.
 
 ## Rules that must always hold
 1. I'm told of every two devices in a rack that need the same unit on the same face, once. A
@@ -74,7 +69,9 @@
   below the header, a blank row of several lines fails its file if it has the wrong number of cells,
   even with `--skip-bad-rows`.
 - A file that's named twice, by any path, is audited once, under the name that sorts first.
-  That's decided as the audit starts. A file fails if it can't be looked at then, or keeps changing.
+  That's decided as the audit starts, by looking each name up several times in quick succession. A
+  file fails if its name can't be looked up, or if the lookups never agree. That's no check that an
+  export is complete: one that's still being written is audited only as far as it has got.
 - Up to 64 files are read at a time. If `ulimit -n` leaves no room for that many, some may fail,
   and not the same ones each time.
 - Reads have no time limit, since the report mustn't depend on timing. So a hung mount means no

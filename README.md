@@ -143,6 +143,18 @@ If no audited device is at that site, the exit code is 2, and this comes just be
 
     No devices at site OSL
 
+## Limits
+
+- An export that's still being written is audited only as far as it has got, and the run can look
+  clean. So can one that was cut short, if its last row is still valid. Wait for the exports to
+  finish, and don't move links to them during a run, or a file may be read twice.
+- A front and a rear are two devices if they're in different files, if only one has a tag, or if
+  neither has and they take different units. So they're never a mismatch, and may give a false
+  duplicate or overlap. With no tag and the same units they're one device, even if really two.
+- Two exports that are joined into one file are both read by the first header.
+- A stray quote may be blamed on a later line that has a quote of its own.
+- Each two devices that overlap are a finding, so thousands at one position make a huge report.
+
 NOTES.md has the finer rules.
 
 ## What's checked

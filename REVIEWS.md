@@ -100,3 +100,7 @@ first three, a real fault can be missed with exit code 0.
 14. **A link that's moved during a run can give false findings.** With `cur/x.csv` and `v2/x.csv`
     named behind 64 slow files, `cur` was moved from v1 to v2 while they waited. That file was read
     twice, and its one device gave a duplicate and an overlap. Gap 1's question covers this too.
+
+## 2027-01-07: the owner's decisions
+The bug above is fixed, and so are gaps 7, 9 and 11, and gap 3's invisible characters and no-break
+spaces. The other gaps stay as limits, which README.md and NOTES.md give.
