@@ -1,5 +1,7 @@
 import tasks
-import ./samples { Placeholder, entry, export, invisible, zero_unit }
+import ./samples { Placeholder, entry, export, export_with_notes, invisible, zero_unit }
+
+pub fn parsed(file: Str, text: Str) -> Export { Export(file, parse(text).entries) }
 
 fn entries_in(text: Str) -> List<Entry> { parse(text).entries }
 
@@ -171,8 +173,6 @@ fn runs_on(first: Int, last: Int) -> Text {
   "{first}: the row runs on to line {last}, so a stray quote may be hiding rows"
 }
 
-const with_notes = "site,rack,asset_tag,position,height,face,depth,notes\n"
-
 test "rows that run together are refused, whichever column the quotes are in" {
   expect refusal(
     export(["FRA,R1,F-1,1,1,front,full", `FRA,R1,",1,1,rear,full`, `FRA,R1,",9,1,rear,full`])
@@ -211,9 +211,11 @@ test "a row that runs on is refused after its cells are counted, and before they
   expect refusal(export([`LHR,R1,L-1,1,",front,full`, `LHR,R1,L-2,2,",front,full`]))
     == runs_on(2, 3)
 
-  dittos = "FRA,R1,F-2,2,1,front,full,\"\nFRA,R1,F-3,3,1,front,full,\"\n"
-  expect refusal("{with_notes}FRA,R1,F-1,0,1,front,full,\n{dittos}")
-    == "2: position must be a whole number from 1 up"
+  expect refusal(export_with_notes([
+    "FRA,R1,F-1,0,1,front,full,",
+    `FRA,R1,F-2,2,1,front,full,"`,
+    `FRA,R1,F-3,3,1,front,full,"`,
+  ])) == "2: position must be a whole number from 1 up"
 }
 
 test "a comment is refused only if it has several lines, and the row has the commas for two" {
@@ -427,6 +429,6 @@ test "a ditto mark is fine as part of a name, or in a cell that isn't read" {
   quoted = each("19{ditto}", "{ditto}{ditto}", "{ditto} {ditto}", "'", "\u{3003}")
   name = quoted.replace(`""`, `"`)
   row = [quoted, quoted, quoted, "", "0", ditto, ditto, ditto].map(value => "\"{value}\"").join(",")
-  expect entries_in("{with_notes}{row}\n")
+  expect entries_in(export_with_notes([row]))
     == [Entry { ..zero_unit(2, name), site: Name(name), rack: Name(name) }]
 }

@@ -1,10 +1,16 @@
 import random
 import sim
 import tasks
+import ./exports { parsed }
 import ./model
 import ./samples { export }
 
-fn export_of(file: Str, rows: [Str]) -> Export { Export(file, exports.parse(export(rows)).entries) }
+fn export_of(file: Str, rows: [Str]) -> Export { parsed(file, export(rows)) }
+
+// An export for each of the model's files.
+fn exports_of(text_of: fn(model.File) -> Text) -> List<Export> {
+  model.File.all.map(file => parsed(file.name, text_of(file)))
+}
 
 fn inventory_of(arrivals: [Export]) -> Inventory {
   var stock = Inventory.new()
@@ -53,9 +59,7 @@ test "mismatches are in order of rack" {
 
 test "the findings don't depend on the order of arrival" (steps: List<model.Step>, seed: u64) {
   rows = model.rows_of(steps)
-  files = model.File.all.map(
-    file => Export(file.name, exports.parse(model.file_text(rows, file)).entries)
-  )
+  files = exports_of(file => model.file_text(rows, file))
 
   var arrivals = files.flat_map(file => file.devices), rng = random.new(seed)
   rng.shuffle(edit arrivals)
@@ -66,11 +70,10 @@ test "the findings don't depend on the order of arrival" (steps: List<model.Step
 
 test "zero-unit gear never adds or removes an overlap or a mismatch" (steps: List<model.Step>) {
   rows = model.rows_of(steps)
-  texts = model.File.all.map(file => (file.name, model.file_text(rows, file)))
-  with_gear = findings_of(texts.map(((file, text)) => Export(file, exports.parse(text).entries)))
-  without_gear = findings_of(texts.map(((file, text)) => {
-    emptied = text.lines().map(line => if line.contains(",0,") { "" } else { line })
-    Export(file, exports.parse(emptied.join("\n")).entries)
+  with_gear = findings_of(exports_of(file => model.file_text(rows, file)))
+  without_gear = findings_of(exports_of(file => {
+    text = model.file_text(rows, file)
+    text.lines().map(line => if line.contains(",0,") { "" } else { line }).join("\n")
   }))
 
   expect with_gear.overlaps == without_gear.overlaps
@@ -95,11 +98,7 @@ test "a site's duplicates are the tags on its devices, with their places at ever
 
 test "the sites' reports add up to the whole, and lose no duplicate" (steps: List<model.Step>) {
   rows = model.rows_of(steps)
-  stock = inventory_of(
-    model.File.all.map(
-      file => Export(file.name, exports.parse(model.file_text(rows, file)).entries)
-    )
-  )
+  stock = inventory_of(exports_of(file => model.file_text(rows, file)))
 
   (ams, fra) = (Scope.site(Name("AMS")), Scope.site(Name("FRA")))
   (whole, at_ams, at_fra) = (stock.findings(:all_sites), stock.findings(ams), stock.findings(fra))

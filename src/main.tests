@@ -3,7 +3,7 @@ import random
 import sim
 import server/scenarios { CommandResult, remove_file, run_command, start_command, write_file }
 import ./model
-import ./samples { export, invisible }
+import ./samples { export, export_with_notes, invisible, nothing_found }
 
 fn with_exports(scene: fn()) {
   scenarios.run(main, autostart: false, () => {
@@ -26,7 +26,7 @@ const duplicate_a = """
 test "a clean export exits with 0, and its progress is logged" with scenarios {
   with_exports(() => {
     expect run_command("ams.csv") == CommandResult {
-      stdout: "Audited 1 device in 1 file: 0 duplicate tags, 0 overlaps, 0 face mismatches.\n",
+      stdout: "Audited 1 device in 1 file: {nothing_found}\n",
       stderr: "info: reading file=\"ams.csv\"\ninfo: parsed file=\"ams.csv\" devices=1\n",
     }
   })
@@ -233,8 +233,7 @@ test "a file that's written to while its two names are compared is audited once"
       _ => write_file("ams.csv", export(["AMS,R1,A,1,2,front,full"])),
     )
 
-    expect ran.stdout
-      == "Audited 1 device in 1 file: 0 duplicate tags, 0 overlaps, 0 face mismatches.\n"
+    expect ran.stdout == "Audited 1 device in 1 file: {nothing_found}\n"
   })
 }
 
@@ -269,7 +268,6 @@ test "whenever a file with two names changes, it's audited once or named" with s
 }
 
 const last_operation = 40
-const nothing_found = "0 duplicate tags, 0 overlaps, 0 face mismatches."
 
 test "when the disk fails, a file with two names isn't audited twice" with scenarios {
   with_exports(() => {
@@ -287,22 +285,17 @@ test "a zero-width space after a tag doesn't hide a duplicate" with scenarios {
 
 test "two ditto marks don't hide the rows between them" with scenarios {
   with_exports(() => {
-    write_file(
-      "ams.csv",
-      """
-        site,rack,asset_tag,position,height,face,depth,notes
-        AMS,R1,A-1,1,1,front,full,spare
-        AMS,R1,A-2,2,1,front,full,"
-        AMS,R1,A-1,3,1,front,full,old
-        AMS,R1,A-4,4,1,front,full,"
-
-        """,
-    )
+    write_file("ams.csv", export_with_notes([
+      "AMS,R1,A-1,1,1,front,full,spare",
+      `AMS,R1,A-2,2,1,front,full,"`,
+      "AMS,R1,A-1,3,1,front,full,old",
+      `AMS,R1,A-4,4,1,front,full,"`,
+    ]))
     write_file("fra.csv", export(["FRA,R7,A-1,5,1,front,full"]))
     ran = run_command("ams.csv fra.csv")
     expect ran.stdout == """
       Not audited: ams.csv: line 3: the row runs on to line 5, so a stray quote may be hiding rows
-      Audited 1 device in 1 file: 0 duplicate tags, 0 overlaps, 0 face mismatches. 1 file failed.
+      Audited 1 device in 1 file: {nothing_found} 1 file failed.
 
       """
     expect ran.exit_code == 2
@@ -311,11 +304,12 @@ test "two ditto marks don't hide the rows between them" with scenarios {
 
 test "a comment of two lines is audited, unless its row has a comma too many" with scenarios {
   with_exports(() => {
-    header = "site,rack,asset_tag,position,height,face,depth,notes\n"
-    comment = "\"a,b,c,d\ne,f,g,h\"\n"
-    one_line = "AMS,R1,A-1,2,1,front,full,\"a,b,c,d,e,f,g,h,i,j\"\n"
-    write_file("six.csv", "{header}AMS,R1,A-1,1,1,front,full,{comment}{one_line}")
-    write_file("seven.csv", "{header}FRA,R1,\"F,1\",1,1,front,full,{comment}")
+    comment = "\"a,b,c,d\ne,f,g,h\""
+    write_file("six.csv", export_with_notes([
+      "AMS,R1,A-1,1,1,front,full,{comment}",
+      `AMS,R1,A-1,2,1,front,full,"a,b,c,d,e,f,g,h,i,j"`,
+    ]))
+    write_file("seven.csv", export_with_notes(["FRA,R1,\"F,1\",1,1,front,full,{comment}"]))
     ran = run_command("six.csv seven.csv")
     expect ran.stdout == """
       Duplicate tag A-1
@@ -462,20 +456,13 @@ test "bad rows are skipped, and listed after the findings by file and line" with
   })
 }
 
-const with_notes = "site,rack,asset_tag,position,height,face,depth,notes\n"
-
 test "the other face of a skipped row is audited alone, and the run isn't clean" with scenarios {
   with_exports(() => {
-    write_file(
-      "ams.csv",
-      with_notes + """
-        AMS,R1,A-1,10,2,front,full,
-        AMS,R1,A-1,20,two,rear,full,"moved,
-        see change 12"
-        AMS,R1,A-2,20,1,front,full,
-
-        """,
-    )
+    write_file("ams.csv", export_with_notes([
+      "AMS,R1,A-1,10,2,front,full,",
+      "AMS,R1,A-1,20,two,rear,full,\"moved,\nsee change 12\"",
+      "AMS,R1,A-2,20,1,front,full,",
+    ]))
     ran = run_command("ams.csv --skip-bad-rows")
     expect ran.stdout == """
       Skipped: ams.csv: line 3: height must be a whole number from 1 up
@@ -493,25 +480,17 @@ test "a file whose rows are unclear still fails, and has no skipped rows" with s
       `AMS,R1,A-2,2,1,front,"`,
       `AMS,R1,",3,1,front,full`,
     ]))
-    write_file(
-      "ditto.csv",
-      with_notes + """
-        FRA,R1,F-1,0,1,front,full,
-        FRA,R1,F-2,2,1,front,full,"
-        FRA,R1,F-3,3,1,front,full,"
-
-        """,
-    )
+    write_file("ditto.csv", export_with_notes([
+      "FRA,R1,F-1,0,1,front,full,",
+      `FRA,R1,F-2,2,1,front,full,"`,
+      `FRA,R1,F-3,3,1,front,full,"`,
+    ]))
     write_file("head.csv", "site,rack,asset_tag,position,height,face\nLHR,R1,L-1,1,1,front\n")
-    write_file(
-      "inch.csv",
-      with_notes + """
-        MAD,R1,M-1,1,1,front,full,
-        MAD,R1,M-2,2,1,side,full,
-        MAD,R1,M-3,3,1,front,full,19" shelf
-
-        """,
-    )
+    write_file("inch.csv", export_with_notes([
+      "MAD,R1,M-1,1,1,front,full,",
+      "MAD,R1,M-2,2,1,side,full,",
+      `MAD,R1,M-3,3,1,front,full,19" shelf`,
+    ]))
     write_file("only.csv", export(["OSL,R1,O-1,1.5,1,front,full"]))
     ran = run_command("--skip-bad-rows count.csv ditto.csv head.csv inch.csv only.csv")
     expect ran.stdout == """
@@ -873,8 +852,10 @@ test "pasted characters never change the report" (steps: Steps, typos: Typos, se
 test "a ditto mark for a site fails its file, but one in a name or a note doesn't" with scenarios {
   with_exports(() => {
     write_file("ams.csv", export(["AMS,R1,A-1,1,2,front,full", `"""","""",A-2,1,2,front,full`]))
-    rows = [`FRA,"19""",F-1,1,1,front,full,spare`, `FRA,"19""",F-2,2,1,front,full,""""`]
-    write_file("fra.csv", "{with_notes}{rows.join("\n")}\n")
+    write_file("fra.csv", export_with_notes([
+      `FRA,"19""",F-1,1,1,front,full,spare`,
+      `FRA,"19""",F-2,2,1,front,full,""""`,
+    ]))
     ran = run_command("ams.csv fra.csv")
     expect ran.stdout == """
       Not audited: ams.csv: line 3: site is a ditto mark

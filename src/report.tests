@@ -1,9 +1,9 @@
-import ./exports
+import ./exports { parsed }
 import ./samples { export }
 
 fn report_on(rows: [Str], failed: [FailedFile] = [], skipped: [SkippedRow] = []) -> Text {
   var stock = inventory.Inventory.new(), text = ""
-  stock.add(exports.Export("ams.csv", exports.parse(export(rows)).entries))
+  stock.add(parsed("ams.csv", export(rows)))
   report = Report {
     scope: :all_sites,
     files_read: 1,
@@ -56,7 +56,7 @@ test "an export can't add a line or an escape to the report" {
   expect text.lines().size == 6 and not text.contains("\u{1b}")
 }
 
-test "nor can the name of a file with a skipped row" {
+test "the name of a file with a skipped row can't add a line or an escape to the report" {
   text =
     report_on([], skipped: [SkippedRow { file: "a\nb\u{1b}", line: 2, reason: "rack is blank" }])
   expect text.lines()[0] == "Skipped: a\u{fffd}b\u{fffd}: line 2: rack is blank"

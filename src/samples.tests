@@ -35,6 +35,16 @@ pub const invisible = "\u{ad}\u{61c}\u{200b}\u{200c}\u{200d}\u{200e}\u{200f}"
   + "\u{2065}\u{2066}\u{2067}\u{2068}\u{2069}\u{feff}"
 
 // The text of an export that has these rows, the first of which is on line 2.
-pub fn export(rows: [Str]) -> Text {
-  "site,rack,asset_tag,position,height,face,depth\n" + rows.map(row => "{row}\n").join("")
+pub fn export(rows: [Str]) -> Text { under_header(columns, rows) }
+
+// The same, with a last column of notes.
+pub fn export_with_notes(rows: [Str]) -> Text { under_header("{columns},notes", rows) }
+
+const columns = "site,rack,asset_tag,position,height,face,depth"
+
+fn under_header(header: Str, rows: [Str]) -> Text {
+  "{header}\n" + rows.map(row => "{row}\n").join("")
 }
+
+// The counts in the summary of a report that has no findings.
+pub const nothing_found = "0 duplicate tags, 0 overlaps, 0 face mismatches."
