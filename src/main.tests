@@ -5,13 +5,21 @@ import server/scenarios { CommandResult, remove_file, run_command, start_command
 import ./model
 import ./samples { export, export_with_notes, invisible, nothing_found }
 
-fn with_exports(scene: fn()) {
-  scenarios.run(main, autostart: false, () => {
-    write_file("ams.csv", export(["AMS,R1,A,1,2,front,full", "AMS,R1,A,1,2,rear,full"]))
-    write_file("fra.csv", export(["FRA,R1,A,1,1,front,half", "FRA,R1,B,2,1,front,half"]))
-    write_file("bad.csv", export(["LHR,R1,A,1,1,front,half", "LHR,R1,C,2,1,side,half"]))
-    scene()
-  })
+// Runs a scene on a machine that has the program, and no files yet.
+fn play(scene: fn()) { scenarios.run(main, autostart: false, scene) }
+
+// These two exports are clean on their own, and together they give `duplicate_a`.
+fn write_ams() {
+  write_file("ams.csv", export(["AMS,R1,A,1,2,front,full", "AMS,R1,A,1,2,rear,full"]))
+}
+
+fn write_fra() {
+  write_file("fra.csv", export(["FRA,R1,A,1,1,front,half", "FRA,R1,B,2,1,front,half"]))
+}
+
+// This has tag A too, and its line 3 is a bad row.
+fn write_bad() {
+  write_file("bad.csv", export(["LHR,R1,A,1,1,front,half", "LHR,R1,C,2,1,side,half"]))
 }
 
 const duplicate_a = """
@@ -24,7 +32,8 @@ const duplicate_a = """
   """
 
 test "a clean export exits with 0, and its progress is logged" with scenarios {
-  with_exports(() => {
+  play(() => {
+    write_ams()
     expect run_command("ams.csv") == CommandResult {
       stdout: "Audited 1 device in 1 file: {nothing_found}\n",
       stderr: "info: reading file=\"ams.csv\"\ninfo: parsed file=\"ams.csv\" devices=1\n",
@@ -33,7 +42,9 @@ test "a clean export exits with 0, and its progress is logged" with scenarios {
 }
 
 test "a tag at two sites is a finding, and exits with 1" with scenarios {
-  with_exports(() => {
+  play(() => {
+    write_ams()
+    write_fra()
     ran = run_command(each("ams.csv fra.csv", "fra.csv ams.csv"))
     expect ran.exit_code == 1
     expect ran.stdout
@@ -43,7 +54,10 @@ test "a tag at two sites is a finding, and exits with 1" with scenarios {
 }
 
 test "files that fail are named, add no devices, and don't stop the rest" with scenarios {
-  with_exports(() => {
+  play(() => {
+    write_ams()
+    write_fra()
+    write_bad()
     write_file("latin1.csv", [u8(0xe9)])
     ran = run_command("gone.csv bad.csv ams.csv latin1.csv fra.csv")
     expect ran.exit_code == 2
@@ -61,7 +75,9 @@ test "files that fail are named, add no devices, and don't stop the rest" with s
 }
 
 test "a file that's named twice is audited once, but a copy is another export" with scenarios {
-  with_exports(() => {
+  play(() => {
+    write_ams()
+    write_fra()
     once = run_command("./ams.csv fra.csv gone.csv")
     twice = run_command("ams.csv gone.csv fra.csv ./ams.csv fra.csv gone.csv")
     expect twice.stdout == once.stdout
@@ -72,8 +88,8 @@ test "a file that's named twice is audited once, but a copy is another export" w
   })
 }
 
-test "it needs a file" with scenarios {
-  with_exports(() => {
+test "the command needs a file, unless it's asked for help" with scenarios {
+  play(() => {
     ran = run_command("")
     expect ran.exit_code == 2 and ran.stdout.is_empty()
     expect run_command("--help").stdout.contains("usage")
@@ -81,7 +97,8 @@ test "it needs a file" with scenarios {
 }
 
 test "a reader that goes away ends the tool with 141" with scenarios {
-  with_exports(() => {
+  play(() => {
+    write_ams()
     process = start_command("ams.csv")
     process.close_output()
     expect process.wait_for_exit(1m) == 141
@@ -105,21 +122,24 @@ fn expect_as_modeled(rows: [model.Row], option: Str = "", site: model.Site? = no
   }
 }
 
-test "the report matches a plain model" (steps: Steps) with scenarios {
-  scenarios.run(main, autostart: false, () => expect_as_modeled(model.rows_of(steps)))
+test "the report matches the model" (steps: Steps) with scenarios {
+  play(() => expect_as_modeled(model.rows_of(steps)))
 }
 
-test "so does a report on faces that could be joined in several ways" (steps: Steps)
+test "a report on faces that could be joined in several ways matches the model" (steps: Steps)
     with scenarios {
   rows = model.as_rivals(model.rows_of(steps))
-  scenarios.run(main, autostart: false, () => expect_as_modeled(rows))
+  play(() => expect_as_modeled(rows))
 }
 
 type Typos = List<(u8, model.Typo)> where it.size <= 6
 
-test "so does a report that skips rows" (steps: Steps, typos: Typos) with scenarios {
+test "a report that skips rows matches the model, and has the findings of emptied lines" (
+  steps: Steps,
+  typos: Typos,
+) with scenarios {
   rows = model.with_typos(model.rows_of(steps), typos)
-  scenarios.run(main, autostart: false, () => {
+  play(() => {
     expect_as_modeled(rows, "--skip-bad-rows")
     ran = run_command("--skip-bad-rows b c a")
 
@@ -144,9 +164,10 @@ test "so does a report that skips rows" (steps: Steps, typos: Typos) with scenar
   })
 }
 
-test "so does a report for one site" (steps: Steps, typos: Typos, site: model.Site) with scenarios {
+test "a report for one site matches the model" (steps: Steps, typos: Typos, site: model.Site)
+    with scenarios {
   rows = model.rows_of(steps)
-  scenarios.run(main, autostart: false, () => {
+  play(() => {
     expect_as_modeled(rows, site: site)
     expect_as_modeled(model.with_typos(rows, typos), "--skip-bad-rows", site)
   })
@@ -165,7 +186,7 @@ fn write_rival_exports() {
 }
 
 test "when the disk fails, a file is either audited in full or named" with scenarios {
-  with_exports(() => {
+  play(() => {
     write_rival_exports()
 
     // A program that's killed can't report anything.
@@ -189,7 +210,8 @@ fn findings_in(report: Str) -> List<Text> {
 }
 
 test "the report is the same whatever order the tasks run in" with scenarios {
-  with_exports(() => {
+  play(() => {
+    write_bad()
     write_rival_exports()
     usual = run_command("a b c bad.csv gone.csv")
     ran = simulate(only: [], () => run_command("a b c bad.csv gone.csv"))
@@ -199,7 +221,8 @@ test "the report is the same whatever order the tasks run in" with scenarios {
 
 test "skipped rows are listed the same, in any order of tasks and for a file named twice"
     with scenarios {
-  with_exports(() => {
+  play(() => {
+    write_bad()
     for file in ["a", "b", "c"] {
       write_file(file, export(["x", "AMS,R1,T,1,1,front,half", "y"]))
     }
@@ -212,7 +235,8 @@ test "skipped rows are listed the same, in any order of tasks and for a file nam
 }
 
 test "when the disk fails, a file either has its bad row listed or is named" with scenarios {
-  with_exports(() => {
+  play(() => {
+    write_bad()
     ran = simulate(except: [:crash, :power_loss], () => run_command("--skip-bad-rows bad.csv"))
     is_lost = ran.stderr.contains("rack-audit: the report is incomplete")
     expect ran.exit_code == if is_lost { 3 } else { 2 }
@@ -225,7 +249,8 @@ test "when the disk fails, a file either has its bad row listed or is named" wit
 }
 
 test "a file that's written to while its two names are compared is audited once" with scenarios {
-  with_exports(() => {
+  play(() => {
+    write_ams()
     (ran, _) = sim.pause_at_file_operation(
       2,
       1m,
@@ -240,7 +265,8 @@ test "a file that's written to while its two names are compared is audited once"
 type Change = rewritten | replaced | removed | created
 
 test "whenever a file with two names changes, it's audited once or named" with scenarios {
-  with_exports(() => {
+  play(() => {
+    write_ams()
     change = each(Change.all)
     operation = each(1..=last_operation)
     rows = ["LHR,R1,L,1,1,front,half"]
@@ -270,21 +296,15 @@ test "whenever a file with two names changes, it's audited once or named" with s
 const last_operation = 40
 
 test "when the disk fails, a file with two names isn't audited twice" with scenarios {
-  with_exports(() => {
+  play(() => {
+    write_ams()
     ran = simulate(except: [:crash, :power_loss], () => run_command("./ams.csv ams.csv"))
     expect findings_in(ran.stdout).is_empty()
   })
 }
 
-test "a zero-width space after a tag doesn't hide a duplicate" with scenarios {
-  with_exports(() => {
-    write_file("fra.csv", export(["FRA,R1,A\u{200b},1,1,front,half"]))
-    expect run_command("ams.csv fra.csv").stdout.starts_with(duplicate_a)
-  })
-}
-
 test "two ditto marks don't hide the rows between them" with scenarios {
-  with_exports(() => {
+  play(() => {
     write_file("ams.csv", export_with_notes([
       "AMS,R1,A-1,1,1,front,full,spare",
       `AMS,R1,A-2,2,1,front,full,"`,
@@ -303,7 +323,7 @@ test "two ditto marks don't hide the rows between them" with scenarios {
 }
 
 test "a comment of two lines is audited, unless its row has a comma too many" with scenarios {
-  with_exports(() => {
+  play(() => {
     comment = "\"a,b,c,d\ne,f,g,h\""
     write_file("six.csv", export_with_notes([
       "AMS,R1,A-1,1,1,front,full,{comment}",
@@ -325,7 +345,7 @@ test "a comment of two lines is audited, unless its row has a comma too many" wi
 }
 
 test "placeholders make no duplicate or mismatch, and are shown as no tag" with scenarios {
-  with_exports(() => {
+  play(() => {
     write_file("ams.csv", export([
       "AMS,R1,N/A,1,1,front,full",
       "AMS,R1,N/A,20,2,rear,full",
@@ -348,7 +368,7 @@ test "placeholders make no duplicate or mismatch, and are shown as no tag" with 
 }
 
 test "zero-unit gear is counted, and overlaps nothing" with scenarios {
-  with_exports(() => {
+  play(() => {
     write_file("ams.csv", export([
       "AMS,R1,A-1,1,2,front,full",
       "AMS,R1,P-1,,0,,",
@@ -362,7 +382,7 @@ test "zero-unit gear is counted, and overlaps nothing" with scenarios {
 }
 
 test "each zero-unit row is a device whose tag is checked, and sorts below U1" with scenarios {
-  with_exports(() => {
+  play(() => {
     write_file("ams.csv", export([
       "AMS,R1,P-1,1,1,front,full",
       "AMS,R1,p-1,,0,rear,full",
@@ -388,8 +408,8 @@ test "each zero-unit row is a device whose tag is checked, and sorts below U1" w
   })
 }
 
-test "a row that's only nearly zero-unit still fails its file" with scenarios {
-  with_exports(() => {
+test "a row that's only nearly zero-unit fails its file" with scenarios {
+  play(() => {
     write_file("a.csv", export(["AMS,R1,P-1,10,0,front,full"]))
     write_file("b.csv", export(["AMS,R1,P-2,,2,front,full"]))
     write_file("c.csv", export(["AMS,R1,P-3,,,,"]))
@@ -408,7 +428,7 @@ test "a row that's only nearly zero-unit still fails its file" with scenarios {
 }
 
 test "bad rows are skipped, and listed after the findings by file and line" with scenarios {
-  with_exports(() => {
+  play(() => {
     write_file("ams.csv", export([
       "AMS,R1,A-1,10,2,front,full",
       "AMS,R1,A-2,U12,1,front,full",
@@ -457,7 +477,7 @@ test "bad rows are skipped, and listed after the findings by file and line" with
 }
 
 test "the other face of a skipped row is audited alone, and the run isn't clean" with scenarios {
-  with_exports(() => {
+  play(() => {
     write_file("ams.csv", export_with_notes([
       "AMS,R1,A-1,10,2,front,full,",
       "AMS,R1,A-1,20,two,rear,full,\"moved,\nsee change 12\"",
@@ -473,8 +493,9 @@ test "the other face of a skipped row is audited alone, and the run isn't clean"
   })
 }
 
-test "a file whose rows are unclear still fails, and has no skipped rows" with scenarios {
-  with_exports(() => {
+test "a file whose rows are unclear fails even when skipping, and has no skipped rows"
+    with scenarios {
+  play(() => {
     write_file("count.csv", export([
       "AMS,R1,A-1,x,1,front,full",
       `AMS,R1,A-2,2,1,front,"`,
@@ -509,7 +530,7 @@ test "a file whose rows are unclear still fails, and has no skipped rows" with s
 
 test "a blank row of several lines fails its file if it has the wrong number of cells"
     with scenarios {
-  with_exports(() => {
+  play(() => {
     header = "site,rack,position,height,face,depth,asset_tag\n"
     write_file("a.csv", "{header}AMS,R1,1,1,front,full,A-1\n,,,,,,\"\nN/A\",,,,,,\n")
     write_file("b.csv", "{header},,,,,,\"\n\"\n,,\nFRA,R1,1,1,front,full,F-1\n")
@@ -523,8 +544,8 @@ test "a blank row of several lines fails its file if it has the wrong number of 
   })
 }
 
-test "with no bad row, the option changes nothing" with scenarios {
-  with_exports(() => {
+test "with no bad row, --skip-bad-rows changes nothing" with scenarios {
+  play(() => {
     write_file("ams.csv", export(["AMS,R1,A-1,1,1,front,full", ",,N/A", "", "AMS,R1,P-1,,0,,"]))
     ran = run_command("--skip-bad-rows ams.csv")
     expect ran.stdout == "Audited 2 devices in 1 file: {nothing_found}\n" and ran.exit_code == 0
@@ -532,26 +553,24 @@ test "with no bad row, the option changes nothing" with scenarios {
   })
 }
 
-fn with_two_sites(scene: fn()) {
-  with_exports(() => {
-    write_file("ams.csv", export([
-      "AMS,R1,A-1,10,2,front,full",
-      "AMS,R1,A-2,11,1,rear,half",
-      "AMS,R2,A-1,5,1,front,half",
-    ]))
-    write_file("fra.csv", export([
-      "FRA,R7,F-1,20,2,front,full",
-      "FRA,R7,F-1,21,2,rear,full",
-      "FRA,R7,F-2,22,1,front,half",
-      "FRA,R8,F-3,,0,,",
-      "FRA,R9,F-3,,0,,",
-    ]))
-    scene()
-  })
+fn write_two_sites() {
+  write_file("ams.csv", export([
+    "AMS,R1,A-1,10,2,front,full",
+    "AMS,R1,A-2,11,1,rear,half",
+    "AMS,R2,A-1,5,1,front,half",
+  ]))
+  write_file("fra.csv", export([
+    "FRA,R7,F-1,20,2,front,full",
+    "FRA,R7,F-1,21,2,rear,full",
+    "FRA,R7,F-2,22,1,front,half",
+    "FRA,R8,F-3,,0,,",
+    "FRA,R9,F-3,,0,,",
+  ]))
 }
 
 test "a report for one site leaves out the findings at others" with scenarios {
-  with_two_sites(() => {
+  play(() => {
+    write_two_sites()
     ran = run_command(
       each(
         "--site ams ams.csv fra.csv",
@@ -576,7 +595,7 @@ test "a report for one site leaves out the findings at others" with scenarios {
 }
 
 test "a site is picked as sites are compared, from whichever files hold it" with scenarios {
-  with_exports(() => {
+  play(() => {
     write_file("hall1.csv", export([
       "Zürich,R1,Z-1,4,2,front,full",
       "AMS,R1,A-1,4,2,front,full",
@@ -609,7 +628,8 @@ test "a site is picked as sites are compared, from whichever files hold it" with
 }
 
 test "a clean site exits with 0, even if it has only zero-unit gear" with scenarios {
-  with_two_sites(() => {
+  play(() => {
+    write_two_sites()
     site = each("LHR", "NA", "-")
     write_file("uk.csv", export(["{site},R1,L-1,,0,,"]))
     ran = run_command("--site {site} ams.csv fra.csv uk.csv")
@@ -619,7 +639,9 @@ test "a clean site exits with 0, even if it has only zero-unit gear" with scenar
 }
 
 test "a tag that's also at another site is shown with every place" with scenarios {
-  with_exports(() => {
+  play(() => {
+    write_ams()
+    write_fra()
     ran = run_command("--site AMS ams.csv fra.csv")
     expect ran.stdout
       == duplicate_a
@@ -629,7 +651,8 @@ test "a tag that's also at another site is shown with every place" with scenario
 }
 
 test "a site with no devices is named, and exits with 2" with scenarios {
-  with_two_sites(() => {
+  play(() => {
+    write_two_sites()
     ran = run_command("ams.csv fra.csv --site AM")
     expect ran.stdout == """
       No devices at site AM
@@ -637,21 +660,24 @@ test "a site with no devices is named, and exits with 2" with scenarios {
 
       """
     expect ran.exit_code == 2
+  })
+}
 
-    // Without the option, there's no such line.
+test "an export with no rows fails on its own too, and no site is said to be empty" with scenarios {
+  play(() => {
     write_file("new.csv", export([]))
-    plain = run_command("new.csv")
-    expect plain.stdout == """
+    ran = run_command("new.csv")
+    expect ran.stdout == """
       Not audited: new.csv: there are no rows below the header
       Audited 0 devices in 0 files: {nothing_found} 1 file failed.
 
       """
-    expect plain.exit_code == 2
+    expect ran.exit_code == 2
   })
 }
 
 test "skipped rows and failed files are listed whatever the site" with scenarios {
-  with_exports(() => {
+  play(() => {
     problems = """
       Skipped: bad.csv: line 3: face must be front or rear
       Not audited: gone.csv: no such file or folder
@@ -669,7 +695,8 @@ test "skipped rows and failed files are listed whatever the site" with scenarios
 }
 
 test "a site's name can't add a line or an escape to the report" with scenarios {
-  with_exports(() => {
+  play(() => {
+    write_ams()
     shown = "a\u{fffd}b\u{fffd}"
     expect run_command("--site 'a\nb\u{1b}' ams.csv").stdout == """
       No devices at site {shown}
@@ -680,7 +707,8 @@ test "a site's name can't add a line or an escape to the report" with scenarios 
 }
 
 test "a blank or second site is a wrong command line" with scenarios {
-  with_two_sites(() => {
+  play(() => {
+    write_two_sites()
     ran = run_command(
       each(
         "--site ' ' ams.csv",
@@ -697,15 +725,16 @@ test "a blank or second site is a wrong command line" with scenarios {
   })
 }
 
-test "--skip-bad-rows may still be repeated" with scenarios {
-  with_exports(() => {
+test "--skip-bad-rows may be repeated" with scenarios {
+  play(() => {
+    write_bad()
     expect run_command("--skip-bad-rows bad.csv --skip-bad-rows")
       == run_command("--skip-bad-rows bad.csv")
   })
 }
 
 test "the help explains zero-unit gear and the options" with scenarios {
-  with_exports(() => {
+  play(() => {
     help = run_command("--help").stdout
     expect help.contains("zero-unit") and help.contains("--skip-bad-rows")
     expect help.contains("--site NAME")
@@ -713,7 +742,7 @@ test "the help explains zero-unit gear and the options" with scenarios {
 }
 
 test "an export with no rows, or only blank ones, fails" with scenarios {
-  with_exports(() => {
+  play(() => {
     write_file("ams.csv", export(["AMS,R1,A-1,1,2,front,full"]))
     write_file("fra.csv", export([]))
     write_file("lhr.csv", export([",,,,,,", "", ",,N/A,,,,"]))
@@ -729,7 +758,7 @@ test "an export with no rows, or only blank ones, fails" with scenarios {
 }
 
 test "no option excuses an export with no rows, but skipped rows count as rows" with scenarios {
-  with_exports(() => {
+  play(() => {
     write_file("ams.csv", export(["AMS,R1,P-1,,0,,"]))
     write_file("fra.csv", export([]).trim())
     write_file("osl.csv", export(["OSL,R1,O-1,U4,1,front,full"]))
@@ -745,7 +774,7 @@ test "no option excuses an export with no rows, but skipped rows count as rows" 
 }
 
 test "pasted characters don't hide a duplicate, but a real space still counts" with scenarios {
-  with_exports(() => {
+  play(() => {
     write_file("ams.csv", export([
       "AMS,R1,A-1,1,1,front,full",
       "AMS,R1,\u{202a}B-2\u{202c},2,1,front,full",
@@ -780,7 +809,7 @@ test "pasted characters don't hide a duplicate, but a real space still counts" w
 }
 
 test "pasted characters count for nothing in a heading, any cell or --site" with scenarios {
-  with_exports(() => {
+  play(() => {
     write_file(
       "ams.csv",
       """
@@ -825,7 +854,7 @@ fn pasted_cell(cell: Str, edit rng: random.Rng) -> Text {
 test "pasted characters never change the report" (steps: Steps, typos: Typos, seed: u64)
     with scenarios {
   rows = model.with_typos(model.rows_of(steps), typos)
-  scenarios.run(main, autostart: false, () => {
+  play(() => {
     // The sites get a space and a separate accent, and each file gets some blank rows.
     site = "Zu\u{308}rich 2"
     texts = model.File.all.map(file => {
@@ -850,7 +879,7 @@ test "pasted characters never change the report" (steps: Steps, typos: Typos, se
 }
 
 test "a ditto mark for a site fails its file, but one in a name or a note doesn't" with scenarios {
-  with_exports(() => {
+  play(() => {
     write_file("ams.csv", export(["AMS,R1,A-1,1,2,front,full", `"""","""",A-2,1,2,front,full`]))
     write_file("fra.csv", export_with_notes([
       `FRA,"19""",F-1,1,1,front,full,spare`,
@@ -867,7 +896,7 @@ test "a ditto mark for a site fails its file, but one in a name or a note doesn'
 }
 
 test "a row with a ditto mark can be skipped, and gets one reason" with scenarios {
-  with_exports(() => {
+  play(() => {
     write_file("ams.csv", export([
       "AMS,R1,A-1,1,2,front,full",
       `AMS,R1,"""",1,2,rear,full`,
@@ -893,7 +922,7 @@ test "a row with a ditto mark can be skipped, and gets one reason" with scenario
 }
 
 test "a rear is joined to the front at its position, even if their heights differ" with scenarios {
-  with_exports(() => {
+  play(() => {
     write_file("ams.csv", export([
       "AMS,R1,A-1,1,2,front,full",
       "AMS,R1,A-1,10,2,front,full",
@@ -931,7 +960,7 @@ test "a rear is joined to the front at its position, even if their heights diffe
 }
 
 test "#N/A is no tag, so it makes no mismatch or duplicate" with scenarios {
-  with_exports(() => {
+  play(() => {
     write_file("ams.csv", export([
       "AMS,R1,#N/A,1,2,front,full",
       "AMS,R1,#N/A,5,2,rear,full",
