@@ -1,28 +1,27 @@
 // These tests run the real main on a simulated machine.
 import random
-import sim
-import server/scenarios { CommandResult, remove_file, run_command, start_command, write_file }
+import server/scenarios { CommandResult, run_command, start_command, write_file }
 import ./model
 import ./samples { export, export_with_notes, invisible, nothing_found }
 
 // Runs a scene on a machine that has the program, and no files yet.
-fn play(scene: fn()) { scenarios.run(main, autostart: false, scene) }
+pub fn play(scene: fn()) { scenarios.run(main, autostart: false, scene) }
 
 // These two exports are clean on their own, and together they give `duplicate_a`.
-fn write_ams() {
+pub fn write_ams() {
   write_file("ams.csv", export(["AMS,R1,A,1,2,front,full", "AMS,R1,A,1,2,rear,full"]))
 }
 
-fn write_fra() {
+pub fn write_fra() {
   write_file("fra.csv", export(["FRA,R1,A,1,1,front,half", "FRA,R1,B,2,1,front,half"]))
 }
 
 // This has tag A too, and its line 3 is a bad row.
-fn write_bad() {
+pub fn write_bad() {
   write_file("bad.csv", export(["LHR,R1,A,1,1,front,half", "LHR,R1,C,2,1,side,half"]))
 }
 
-const duplicate_a = """
+pub const duplicate_a = """
   Duplicate tag A
     site AMS, rack R1, line 2 of ams.csv: A, U1-U2 front, full depth
     site AMS, rack R1, line 3 of ams.csv: A, U1-U2 rear, full depth
@@ -30,6 +29,13 @@ const duplicate_a = """
 
 
   """
+
+// The lines of a report, without its failed files and its summary.
+pub fn findings_in(report: Str) -> List<Text> {
+  report.lines()
+    .filter(line => not line.starts_with("Not audited: ") and not line.starts_with("Audited "))
+    .map(line => "{line}")
+}
 
 test "a clean export exits with 0, and its progress is logged" with scenarios {
   play(() => {
@@ -50,41 +56,6 @@ test "a tag at two sites is a finding, and exits with 1" with scenarios {
     expect ran.stdout
       == duplicate_a
         + "Audited 3 devices in 2 files: 1 duplicate tag, 0 overlaps, 0 face mismatches.\n"
-  })
-}
-
-test "files that fail are named, add no devices, and don't stop the rest" with scenarios {
-  play(() => {
-    write_ams()
-    write_fra()
-    write_bad()
-    write_file("latin1.csv", [u8(0xe9)])
-    ran = run_command("gone.csv bad.csv ams.csv latin1.csv fra.csv")
-    expect ran.exit_code == 2
-    expect ran.stdout == duplicate_a + """
-      Not audited: bad.csv: line 3: face must be front or rear
-      Not audited: gone.csv: no such file or folder
-      Not audited: latin1.csv: it isn't UTF-8 text
-      Audited 3 devices in 2 files: 1 duplicate tag, 0 overlaps, 0 face mismatches. 3 files failed.
-
-      """
-    expect ran.stderr.contains(
-      `error: failed file="bad.csv" reason="line 3: face must be front or rear"`
-    )
-  })
-}
-
-test "a file that's named twice is audited once, but a copy is another export" with scenarios {
-  play(() => {
-    write_ams()
-    write_fra()
-    once = run_command("./ams.csv fra.csv gone.csv")
-    twice = run_command("ams.csv gone.csv fra.csv ./ams.csv fra.csv gone.csv")
-    expect twice.stdout == once.stdout
-    expect twice.stderr.contains(`warn: skipped a repeat file="ams.csv"`)
-
-    write_file("copy.csv", export(["AMS,R1,A,1,2,front,full", "AMS,R1,A,1,2,rear,full"]))
-    expect run_command("ams.csv copy.csv").stdout.contains("1 duplicate tag, 1 overlap")
   })
 }
 
@@ -170,136 +141,6 @@ test "a report for one site matches the model" (steps: Steps, typos: Typos, site
   play(() => {
     expect_as_modeled(rows, site: site)
     expect_as_modeled(model.with_typos(rows, typos), "--skip-bad-rows", site)
-  })
-}
-
-// Every file has a part in the same duplicate and the same rack, at the same unit, so only the
-// report's own sorting can decide their order.
-fn write_rival_exports() {
-  for file in ["a", "b", "c"] {
-    write_file(file, export([
-      "AMS,R1,T,1,1,front,half",
-      "AMS,R1,{file},1,1,front,full",
-      "AMS,R1,{file},2,1,rear,full",
-    ]))
-  }
-}
-
-test "when the disk fails, a file is either audited in full or named" with scenarios {
-  play(() => {
-    write_rival_exports()
-
-    // A program that's killed can't report anything.
-    ran = simulate(except: [:crash, :power_loss], () => run_command("a b c"))
-    is_lost = ran.stderr.contains("rack-audit: the report is incomplete")
-    expect is_lost == (ran.exit_code == 3)
-    if is_lost { return }
-
-    audited = ["a", "b", "c"].filter(file => not ran.stdout.contains("Not audited: {file}: "))
-    expect ran.exit_code == if audited.size == 3 { 1 } else { 2 }
-    if not audited.is_empty() {
-      expect findings_in(ran.stdout) == findings_in(run_command(audited.join(" ")).stdout)
-    }
-  })
-}
-
-fn findings_in(report: Str) -> List<Text> {
-  report.lines()
-    .filter(line => not line.starts_with("Not audited: ") and not line.starts_with("Audited "))
-    .map(line => "{line}")
-}
-
-test "the report is the same whatever order the tasks run in" with scenarios {
-  play(() => {
-    write_bad()
-    write_rival_exports()
-    usual = run_command("a b c bad.csv gone.csv")
-    ran = simulate(only: [], () => run_command("a b c bad.csv gone.csv"))
-    expect ran.stdout == usual.stdout and ran.exit_code == 2
-  })
-}
-
-test "skipped rows are listed the same, in any order of tasks and for a file named twice"
-    with scenarios {
-  play(() => {
-    write_bad()
-    for file in ["a", "b", "c"] {
-      write_file(file, export(["x", "AMS,R1,T,1,1,front,half", "y"]))
-    }
-
-    usual = run_command("--skip-bad-rows a b c bad.csv gone.csv")
-    expect usual.stdout.ends_with(" 7 rows skipped. 1 file failed.\n")
-    ran = simulate(only: [], () => run_command("--skip-bad-rows gone.csv c bad.csv b a c"))
-    expect ran.stdout == usual.stdout and ran.exit_code == 2
-  })
-}
-
-test "when the disk fails, a file either has its bad row listed or is named" with scenarios {
-  play(() => {
-    write_bad()
-    ran = simulate(except: [:crash, :power_loss], () => run_command("--skip-bad-rows bad.csv"))
-    is_lost = ran.stderr.contains("rack-audit: the report is incomplete")
-    expect ran.exit_code == if is_lost { 3 } else { 2 }
-    if is_lost { return }
-
-    has_failed = ran.stdout.contains("Not audited: bad.csv: ")
-    expect ran.stdout.contains("Skipped: bad.csv: line 3: ") == not has_failed
-    expect ran.stdout.contains("Audited 1 device in 1 file: ") == not has_failed
-  })
-}
-
-test "a file that's written to while its two names are compared is audited once" with scenarios {
-  play(() => {
-    write_ams()
-    (ran, _) = sim.pause_at_file_operation(
-      2,
-      1m,
-      () => run_command("./ams.csv ams.csv"),
-      _ => write_file("ams.csv", export(["AMS,R1,A,1,2,front,full"])),
-    )
-
-    expect ran.stdout == "Audited 1 device in 1 file: {nothing_found}\n"
-  })
-}
-
-type Change = rewritten | replaced | removed | created
-
-test "whenever a file with two names changes, it's audited once or named" with scenarios {
-  play(() => {
-    write_ams()
-    change = each(Change.all)
-    operation = each(1..=last_operation)
-    rows = ["LHR,R1,L,1,1,front,half"]
-    if change != :created { write_file("lhr.csv", export(rows + [""])) }
-    (ran, changed) = sim.pause_at_file_operation(
-      operation,
-      1m,
-      () => run_command("./lhr.csv ams.csv lhr.csv"),
-      _ => {
-        if change is :replaced | :removed { remove_file("lhr.csv") }
-        if change != :removed { write_file("lhr.csv", export(rows)) }
-      },
-    )
-
-    if operation == last_operation { expect changed is none }  // So none was left out.
-
-    summary = ran.stdout.lines().last() else ""
-    if change is :removed | :created and ran.exit_code == 2 {
-      expect ran.stdout.contains("lhr.csv: no such file or folder")
-      expect summary.starts_with("Audited 1 device in 1 file: {nothing_found}")
-    } else {
-      expect summary == "Audited 2 devices in 2 files: {nothing_found}" and ran.exit_code == 0
-    }
-  })
-}
-
-const last_operation = 40
-
-test "when the disk fails, a file with two names isn't audited twice" with scenarios {
-  play(() => {
-    write_ams()
-    ran = simulate(except: [:crash, :power_loss], () => run_command("./ams.csv ams.csv"))
-    expect findings_in(ran.stdout).is_empty()
   })
 }
 
@@ -663,19 +504,6 @@ test "a site with no devices is named, and exits with 2" with scenarios {
   })
 }
 
-test "an export with no rows fails on its own too, and no site is said to be empty" with scenarios {
-  play(() => {
-    write_file("new.csv", export([]))
-    ran = run_command("new.csv")
-    expect ran.stdout == """
-      Not audited: new.csv: there are no rows below the header
-      Audited 0 devices in 0 files: {nothing_found} 1 file failed.
-
-      """
-    expect ran.exit_code == 2
-  })
-}
-
 test "skipped rows and failed files are listed whatever the site" with scenarios {
   play(() => {
     problems = """
@@ -738,38 +566,6 @@ test "the help explains zero-unit gear and the options" with scenarios {
     help = run_command("--help").stdout
     expect help.contains("zero-unit") and help.contains("--skip-bad-rows")
     expect help.contains("--site NAME")
-  })
-}
-
-test "an export with no rows, or only blank ones, fails" with scenarios {
-  play(() => {
-    write_file("ams.csv", export(["AMS,R1,A-1,1,2,front,full"]))
-    write_file("fra.csv", export([]))
-    write_file("lhr.csv", export([",,,,,,", "", ",,N/A,,,,"]))
-    ran = run_command("ams.csv fra.csv lhr.csv")
-    expect ran.stdout == """
-      Not audited: fra.csv: there are no rows below the header
-      Not audited: lhr.csv: there are no rows below the header
-      Audited 1 device in 1 file: {nothing_found} 2 files failed.
-
-      """
-    expect ran.exit_code == 2
-  })
-}
-
-test "no option excuses an export with no rows, but skipped rows count as rows" with scenarios {
-  play(() => {
-    write_file("ams.csv", export(["AMS,R1,P-1,,0,,"]))
-    write_file("fra.csv", export([]).trim())
-    write_file("osl.csv", export(["OSL,R1,O-1,U4,1,front,full"]))
-    ran = run_command("--skip-bad-rows --site AMS ams.csv fra.csv osl.csv")
-    expect ran.stdout == """
-      Skipped: osl.csv: line 2: position must be a whole number from 1 up
-      Not audited: fra.csv: there are no rows below the header
-      Audited 1 device at site AMS in 2 files: {nothing_found} 1 row skipped. 1 file failed.
-
-      """
-    expect ran.exit_code == 2
   })
 }
 
