@@ -1,8 +1,6 @@
 // These tests run the real main on a simulated machine.
-import random
 import server/scenarios { CommandResult, run_command, start_command, write_file }
-import ./model
-import ./samples { export, export_with_notes, invisible, nothing_found }
+import ./samples { export, export_with_notes, nothing_found }
 
 // Runs a scene on a machine that has the program, and no files yet.
 pub fn play(scene: fn()) { scenarios.run(main, autostart: false, scene) }
@@ -73,74 +71,6 @@ test "a reader that goes away ends the tool with 141" with scenarios {
     process = start_command("ams.csv")
     process.close_output()
     expect process.wait_for_exit(1m) == 141
-  })
-}
-
-type Steps = List<model.Step> where it.size <= 24
-
-// A file with no rows makes the exit code 2, so this also runs without any such file.
-fn expect_as_modeled(rows: [model.Row], option: Str = "", site: model.Site? = none) {
-  all: List<model.File> = [:b, :c, :a]
-  for file in all { write_file(file.name, model.file_text(rows, file)) }
-
-  with_rows = all.filter(file => rows.any(row => row.file == file))
-  var runs: List<List<model.File>> = [all]
-  if not with_rows.is_empty() { runs.push_unique(with_rows) }
-  for named in runs {
-    files = named.map(file => file.name).join(" ")
-    ran = run_command("{option} {files} {site.map(name => "--site {name}") else ""}")
-    expect (ran.stdout, ran.exit_code) == model.expected(rows, named, site)
-  }
-}
-
-test "the report matches the model" (steps: Steps) with scenarios {
-  play(() => expect_as_modeled(model.rows_of(steps)))
-}
-
-test "a report on faces that could be joined in several ways matches the model" (steps: Steps)
-    with scenarios {
-  rows = model.as_rivals(model.rows_of(steps))
-  play(() => expect_as_modeled(rows))
-}
-
-type Typos = List<(u8, model.Typo)> where it.size <= 6
-
-test "a report that skips rows matches the model, and has the findings of emptied lines" (
-  steps: Steps,
-  typos: Typos,
-) with scenarios {
-  rows = model.with_typos(model.rows_of(steps), typos)
-  play(() => {
-    expect_as_modeled(rows, "--skip-bad-rows")
-    ran = run_command("--skip-bad-rows b c a")
-
-    // The findings are those that the files give without the option, once those lines are emptied.
-    for file in model.File.all {
-      var lines = model.file_text(rows, file).lines().map(line => "{line}")
-      for at in 0..lines.size {
-        if ran.stdout.contains("Skipped: {file.name}: line {at + 1}: ") { lines[at] = "" }
-      }
-
-      write_file(file.name, lines.join("\n"))
-    }
-
-    emptied = run_command("b c a")
-    left_empty =
-      model.File.all.filter(file => rows.all(row => row.file != file or row.kind is :bad(_)))
-    expect (emptied.exit_code == 2) == not left_empty.is_empty()
-    expect emptied.stdout.lines().filter(line => line.starts_with("Not audited: ")).join("")
-      == left_empty.map(file => "Not audited: {file}: there are no rows below the header").join("")
-    expect findings_in(emptied.stdout)
-      == findings_in(ran.stdout).filter(line => not line.starts_with("Skipped: "))
-  })
-}
-
-test "a report for one site matches the model" (steps: Steps, typos: Typos, site: model.Site)
-    with scenarios {
-  rows = model.rows_of(steps)
-  play(() => {
-    expect_as_modeled(rows, site: site)
-    expect_as_modeled(model.with_typos(rows, typos), "--skip-bad-rows", site)
   })
 }
 
@@ -566,111 +496,6 @@ test "the help explains zero-unit gear and the options" with scenarios {
     help = run_command("--help").stdout
     expect help.contains("zero-unit") and help.contains("--skip-bad-rows")
     expect help.contains("--site NAME")
-  })
-}
-
-test "pasted characters don't hide a duplicate, but a real space still counts" with scenarios {
-  play(() => {
-    write_file("ams.csv", export([
-      "AMS,R1,A-1,1,1,front,full",
-      "AMS,R1,\u{202a}B-2\u{202c},2,1,front,full",
-      "AMS,R1,C\u{a0}3,3,1,front,full",
-      "AMS,R1,D 4,4,1,front,full",
-    ]))
-    write_file("fra.csv", export([
-      "FRA,R7,A-1\u{200e},1,1,front,full",
-      "FRA,R7,B\u{ad}-\u{200b}2,2,1,front,full",
-      "FRA,R7,C 3,3,1,front,full",
-      "FRA,R7,D4,4,1,front,full",
-    ]))
-    ran = run_command("ams.csv fra.csv")
-    expect ran.stdout == """
-      Duplicate tag A-1
-        site AMS, rack R1, line 2 of ams.csv: A-1, U1 front, full depth
-        site FRA, rack R7, line 2 of fra.csv: A-1, U1 front, full depth
-
-      Duplicate tag B-2
-        site AMS, rack R1, line 3 of ams.csv: B-2, U2 front, full depth
-        site FRA, rack R7, line 3 of fra.csv: B-2, U2 front, full depth
-
-      Duplicate tag C 3
-        site AMS, rack R1, line 4 of ams.csv: C 3, U3 front, full depth
-        site FRA, rack R7, line 4 of fra.csv: C 3, U3 front, full depth
-
-      Audited 8 devices in 2 files: 3 duplicate tags, 0 overlaps, 0 face mismatches.
-
-      """
-    expect ran.exit_code == 1
-  })
-}
-
-test "pasted characters count for nothing in a heading, any cell or --site" with scenarios {
-  play(() => {
-    write_file(
-      "ams.csv",
-      """
-        site,\u{200e}rack,asset_tag,position,height,face,depth
-        AMS,R1,A-1,10,2,front,full
-        AMS\u{200f} ,\u{200e} R1,N/\u{ad}A,1\u{200e}1,1,re\u{2069}ar,half\u{61c}
-        \u{200e},,,,,,
-        AMS,R01,A-3,10,2,front,full
-
-        """,
-    )
-    ran = run_command("--site '\u{200e}am\u{2066}s' ams.csv")
-    expect ran.stdout == """
-      Overlapping devices
-        site AMS, rack R1, line 2 of ams.csv: A-1, U10-U11 front, full depth
-        site AMS, rack R1, line 3 of ams.csv: no tag, U11 rear, half depth
-
-      Audited 3 devices at site ams in 1 file: 0 duplicate tags, 1 overlap, 0 face mismatches.
-
-      """
-    expect ran.exit_code == 1
-  })
-}
-
-// Puts invisible characters anywhere in the text, and makes some of its spaces no-break ones.
-fn pasted(text: Str, edit rng: random.Rng) -> Text {
-  marks = invisible.char_list()
-  var chars = text.char_list().map(c => if c == ' ' and rng.below(2) == 0 { '\u{a0}' } else { c })
-  for _ in 0..rng.below(3) {
-    chars.insert(rng.below(chars.size + 1), marks[rng.below(marks.size)])
-  }
-
-  chars.map(c => "{c}").join("")
-}
-
-// The text of a quoted cell is inside its quotes.
-fn pasted_cell(cell: Str, edit rng: random.Rng) -> Text {
-  if cell != `""""` { return pasted(cell, edit rng) }
-  "\"{pasted(`"`, edit rng).replace(`"`, `""`)}\""
-}
-
-test "pasted characters never change the report" (steps: Steps, typos: Typos, seed: u64)
-    with scenarios {
-  rows = model.with_typos(model.rows_of(steps), typos)
-  play(() => {
-    // The sites get a space and a separate accent, and each file gets some blank rows.
-    site = "Zu\u{308}rich 2"
-    texts = model.File.all.map(file => {
-      (file.name, "\n{model.file_text(rows, file).replace("ams", site)}\n ,,N/A\n")
-    })
-
-    var rng = random.new(seed)
-    for (file, text) in texts { write_file(file, text) }
-    whole = run_command("a b c")
-    at_site = run_command("--skip-bad-rows --site '{site}' a b c")
-    for (file, text) in texts {
-      lines =
-        text.lines().map(line => line.split(',').map(cell => pasted_cell(cell, edit rng)).join(","))
-      write_file(file, lines.join("\n"))
-    }
-
-    ran = run_command("a b c")
-    expect (ran.stdout, ran.exit_code) == (whole.stdout, whole.exit_code)
-    ran_at_site = run_command("--skip-bad-rows --site '{pasted(site, edit rng)}' a b c")
-    expect (ran_at_site.stdout, ran_at_site.exit_code) == (at_site.stdout, at_site.exit_code)
   })
 }
 

@@ -47,6 +47,10 @@ pub type Step =
   | both_faces(Row, rear_position: Position?)
   | zero_unit(Row, has_position: Bool)
 
+// These are short enough for a test that runs the whole program.
+pub type Steps = List<Step> where it.size <= 24
+pub type Typos = List<(u8, Typo)> where it.size <= 6
+
 // Spoils some of the rows. Each pair is the index of one, which wraps around, and its typo.
 pub fn with_typos(rows: [Row], typos: [(u8, Typo)]) -> List<Row> {
   var spoiled = copy rows
