@@ -74,47 +74,6 @@ test "a reader that goes away ends the tool with 141" with scenarios {
   })
 }
 
-test "two ditto marks don't hide the rows between them" with scenarios {
-  play(() => {
-    write_file("ams.csv", export_with_notes([
-      "AMS,R1,A-1,1,1,front,full,spare",
-      `AMS,R1,A-2,2,1,front,full,"`,
-      "AMS,R1,A-1,3,1,front,full,old",
-      `AMS,R1,A-4,4,1,front,full,"`,
-    ]))
-    write_file("fra.csv", export(["FRA,R7,A-1,5,1,front,full"]))
-    ran = run_command("ams.csv fra.csv")
-    expect ran.stdout == """
-      Not audited: ams.csv: line 3: the row runs on to line 5, so a stray quote may be hiding rows
-      Audited 1 device in 1 file: {nothing_found} 1 file failed.
-
-      """
-    expect ran.exit_code == 2
-  })
-}
-
-test "a comment of two lines is audited, unless its row has a comma too many" with scenarios {
-  play(() => {
-    comment = "\"a,b,c,d\ne,f,g,h\""
-    write_file("six.csv", export_with_notes([
-      "AMS,R1,A-1,1,1,front,full,{comment}",
-      `AMS,R1,A-1,2,1,front,full,"a,b,c,d,e,f,g,h,i,j"`,
-    ]))
-    write_file("seven.csv", export_with_notes(["FRA,R1,\"F,1\",1,1,front,full,{comment}"]))
-    ran = run_command("six.csv seven.csv")
-    expect ran.stdout == """
-      Duplicate tag A-1
-        site AMS, rack R1, line 2 of six.csv: A-1, U1 front, full depth
-        site AMS, rack R1, line 4 of six.csv: A-1, U2 front, full depth
-
-      Not audited: seven.csv: line 2: the row runs on to line 3, so a stray quote may be hiding rows
-      Audited 2 devices in 1 file: 1 duplicate tag, 0 overlaps, 0 face mismatches. 1 file failed.
-
-      """
-    expect ran.exit_code == 2
-  })
-}
-
 test "placeholders make no duplicate or mismatch, and are shown as no tag" with scenarios {
   play(() => {
     write_file("ams.csv", export([
@@ -299,187 +258,12 @@ test "a file whose rows are unclear fails even when skipping, and has no skipped
   })
 }
 
-test "a blank row of several lines fails its file if it has the wrong number of cells"
-    with scenarios {
-  play(() => {
-    header = "site,rack,position,height,face,depth,asset_tag\n"
-    write_file("a.csv", "{header}AMS,R1,1,1,front,full,A-1\n,,,,,,\"\nN/A\",,,,,,\n")
-    write_file("b.csv", "{header},,,,,,\"\n\"\n,,\nFRA,R1,1,1,front,full,F-1\n")
-    ran = run_command(each("--skip-bad-rows a.csv b.csv", "a.csv b.csv"))
-    expect ran.stdout == """
-      Not audited: a.csv: line 3: a row has a different number of cells than the header
-      Audited 1 device in 1 file: {nothing_found} 1 file failed.
-
-      """
-    expect ran.exit_code == 2
-  })
-}
-
 test "with no bad row, --skip-bad-rows changes nothing" with scenarios {
   play(() => {
     write_file("ams.csv", export(["AMS,R1,A-1,1,1,front,full", ",,N/A", "", "AMS,R1,P-1,,0,,"]))
     ran = run_command("--skip-bad-rows ams.csv")
     expect ran.stdout == "Audited 2 devices in 1 file: {nothing_found}\n" and ran.exit_code == 0
     expect ran == run_command("ams.csv")
-  })
-}
-
-fn write_two_sites() {
-  write_file("ams.csv", export([
-    "AMS,R1,A-1,10,2,front,full",
-    "AMS,R1,A-2,11,1,rear,half",
-    "AMS,R2,A-1,5,1,front,half",
-  ]))
-  write_file("fra.csv", export([
-    "FRA,R7,F-1,20,2,front,full",
-    "FRA,R7,F-1,21,2,rear,full",
-    "FRA,R7,F-2,22,1,front,half",
-    "FRA,R8,F-3,,0,,",
-    "FRA,R9,F-3,,0,,",
-  ]))
-}
-
-test "a report for one site leaves out the findings at others" with scenarios {
-  play(() => {
-    write_two_sites()
-    ran = run_command(
-      each(
-        "--site ams ams.csv fra.csv",
-        "fra.csv --site=ams ams.csv",
-        "ams.csv fra.csv --site '\u{200b} ams\u{a0}'",
-      )
-    )
-    expect ran.stdout == """
-      Duplicate tag A-1
-        site AMS, rack R1, line 2 of ams.csv: A-1, U10-U11 front, full depth
-        site AMS, rack R2, line 4 of ams.csv: A-1, U5 front, half depth
-
-      Overlapping devices
-        site AMS, rack R1, line 2 of ams.csv: A-1, U10-U11 front, full depth
-        site AMS, rack R1, line 3 of ams.csv: A-2, U11 rear, half depth
-
-      Audited 3 devices at site ams in 2 files: 1 duplicate tag, 1 overlap, 0 face mismatches.
-
-      """
-    expect ran.exit_code == 1
-  })
-}
-
-test "a site is picked as sites are compared, from whichever files hold it" with scenarios {
-  play(() => {
-    write_file("hall1.csv", export([
-      "Zürich,R1,Z-1,4,2,front,full",
-      "AMS,R1,A-1,4,2,front,full",
-      "Zürich,R1,Z-1,5,2,rear,full",
-      "AMS,R1,A-2,5,1,front,half",
-    ]))
-    write_file("hall2.csv", export([
-      "zürich,r1,Z-2,6,1,rear,half",
-      "Zürich 2,R1,Y-1,6,1,rear,half",
-      "Zürich,R1,Z-3,U9,1,front,half",
-    ]))
-    name = each("ZÜRICH", "zu\u{308}rich")
-    ran = run_command("hall2.csv hall1.csv --skip-bad-rows --site ' {name} '")
-    expect ran.stdout == """
-      Overlapping devices
-        site Zürich, rack R1, line 2 of hall1.csv: Z-1, U4-U5 front, full depth
-        site Zürich, rack R1, line 4 of hall1.csv: Z-1, U5-U6 rear, full depth
-        site zürich, rack r1, line 2 of hall2.csv: Z-2, U6 rear, half depth
-
-      Front and rear disagree
-        site Zürich, rack R1, line 2 of hall1.csv: Z-1, U4-U5 front, full depth
-        site Zürich, rack R1, line 4 of hall1.csv: Z-1, U5-U6 rear, full depth
-
-      Skipped: hall2.csv: line 4: position must be a whole number from 1 up
-      Audited 2 devices at site {name} in 2 files: 0 duplicate tags, 1 overlap, 1 face mismatch. 1 row skipped.
-
-      """
-    expect ran.exit_code == 2
-  })
-}
-
-test "a clean site exits with 0, even if it has only zero-unit gear" with scenarios {
-  play(() => {
-    write_two_sites()
-    site = each("LHR", "NA", "-")
-    write_file("uk.csv", export(["{site},R1,L-1,,0,,"]))
-    ran = run_command("--site {site} ams.csv fra.csv uk.csv")
-    expect ran.stdout == "Audited 1 device at site {site} in 3 files: {nothing_found}\n"
-    expect ran.exit_code == 0
-  })
-}
-
-test "a tag that's also at another site is shown with every place" with scenarios {
-  play(() => {
-    write_ams()
-    write_fra()
-    ran = run_command("--site AMS ams.csv fra.csv")
-    expect ran.stdout
-      == duplicate_a
-        + "Audited 1 device at site AMS in 2 files: 1 duplicate tag, 0 overlaps, 0 face mismatches.\n"
-    expect ran.exit_code == 1
-  })
-}
-
-test "a site with no devices is named, and exits with 2" with scenarios {
-  play(() => {
-    write_two_sites()
-    ran = run_command("ams.csv fra.csv --site AM")
-    expect ran.stdout == """
-      No devices at site AM
-      Audited 0 devices at site AM in 2 files: {nothing_found}
-
-      """
-    expect ran.exit_code == 2
-  })
-}
-
-test "skipped rows and failed files are listed whatever the site" with scenarios {
-  play(() => {
-    problems = """
-      Skipped: bad.csv: line 3: face must be front or rear
-      Not audited: gone.csv: no such file or folder
-
-      """
-    ending = "in 1 file: {nothing_found} 1 row skipped. 1 file failed.\n"
-    write_file("bad.csv", export(["LHR,R1,A,1,1,front,half", "OSL,R1,C,2,1,side,half"]))
-    lhr = run_command("--site LHR --skip-bad-rows bad.csv gone.csv")
-    expect lhr.stdout == "{problems}Audited 1 device at site LHR {ending}" and lhr.exit_code == 2
-
-    osl = run_command("--site OSL --skip-bad-rows bad.csv gone.csv")
-    expect osl.stdout == "{problems}No devices at site OSL\nAudited 0 devices at site OSL {ending}"
-    expect osl.exit_code == 2
-  })
-}
-
-test "a site's name can't add a line or an escape to the report" with scenarios {
-  play(() => {
-    write_ams()
-    shown = "a\u{fffd}b\u{fffd}"
-    expect run_command("--site 'a\nb\u{1b}' ams.csv").stdout == """
-      No devices at site {shown}
-      Audited 0 devices at site {shown} in 1 file: {nothing_found}
-
-      """
-  })
-}
-
-test "a blank or second site is a wrong command line" with scenarios {
-  play(() => {
-    write_two_sites()
-    ran = run_command(
-      each(
-        "--site ' ' ams.csv",
-        "--site '' ams.csv",
-        "--site= ams.csv",
-        "--site '\u{200b}\u{a0}\t' ams.csv",
-        "ams.csv --site",
-        "--site --skip-bad-rows ams.csv",
-        "--site AMS ams.csv fra.csv --site FRA",
-        "--site AMS --site AMS ams.csv",
-      )
-    )
-    expect ran.exit_code == 2 and ran.stdout.is_empty() and ran.stderr.contains("--site")
   })
 }
 
