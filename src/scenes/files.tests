@@ -25,6 +25,32 @@ test "files that fail are named, add no devices, and don't stop the rest" with s
   })
 }
 
+test "each file whose text is refused gets its own line and reason" with scenarios {
+  play(() => {
+    write_file("blank.csv", " \n,,\n\u{200e}\n")
+    write_file("empty.csv", "")
+    write_file("huge.csv", export(["AMS,R1,A-1,9223372036854775807,2,front,half"]))
+    write_file("mark.csv", export(["AMS,R1,\"A-2\"\u{200e},1,1,front,half"]))
+    write_file("open.csv", export(["AMS,R1,\"A-3,1,1,front,half"]))
+    write_file(
+      "twice.csv",
+      "site,rack,asset_tag,position,height,face,depth,Rack\nAMS,R1,A-4,1,1,front,half,R2\n",
+    )
+    ran = run_command("blank.csv empty.csv huge.csv mark.csv open.csv twice.csv")
+    expect ran.stdout == """
+      Not audited: blank.csv: line 2: the header has no site column
+      Not audited: empty.csv: line 1: the header has no site column
+      Not audited: huge.csv: line 2: position and height are too large
+      Not audited: mark.csv: line 2: there's text after a cell's closing quote
+      Not audited: open.csv: line 2: a quote isn't closed
+      Not audited: twice.csv: line 1: two columns have the same name
+      Audited 0 devices in 0 files: {nothing_found} 6 files failed.
+
+      """
+    expect ran.exit_code == 2
+  })
+}
+
 test "an export with no rows, or only blank ones, fails" with scenarios {
   play(() => {
     write_file("ams.csv", export(["AMS,R1,A-1,1,2,front,full"]))
@@ -81,6 +107,48 @@ test "a file that's named twice is audited once, but a copy is another export" w
 
     write_file("copy.csv", export(["AMS,R1,A,1,2,front,full", "AMS,R1,A,1,2,rear,full"]))
     expect run_command("ams.csv copy.csv").stdout.contains("1 duplicate tag, 1 overlap")
+  })
+}
+
+test "sound exports are clean even if they're named twice" with scenarios {
+  play(() => {
+    write_file("ams.csv", export([
+      "AMS,R1,A-1,1,2,front,full",
+      "AMS,R1,A-1,1,2,rear,full",
+      "AMS,R1,A-2,3,1,front,half",
+      "AMS,R1,A-3,3,1,rear,half",
+      "AMS,R1,A-4,4,2,rear,full",
+    ]))
+    write_file("fra.csv", export(["FRA,R1,F-1,1,4,front,full"]))
+    ran = run_command("ams.csv fra.csv ./ams.csv fra.csv")
+    expect ran.stdout == "Audited 5 devices in 2 files: {nothing_found}\n"
+    expect ran.exit_code == 0
+  })
+}
+
+test "a spreadsheet's export that's named twice is shown by the name that sorts first"
+    with scenarios {
+  play(() => {
+    lines = [
+      "\u{feff},,",
+      "Depth,Face,Notes, Site ,Rack,Asset_Tag,Position,Height,notes",
+      "Full,FRONT,\"two,",
+      "lines\", AMS ,R1,A-1, 10 ,2,",
+      "",
+      "half,rear,,ams,r1,A-2,11,1,old",
+    ]
+    write_file("hall.csv", lines.join("\r\n"))
+    ran = run_command("hall.csv gone.csv ./hall.csv")
+    expect ran.stdout == """
+      Overlapping devices
+        site AMS, rack R1, line 3 of ./hall.csv: A-1, U10-U11 front, full depth
+        site ams, rack r1, line 6 of ./hall.csv: A-2, U11 rear, half depth
+
+      Not audited: gone.csv: no such file or folder
+      Audited 2 devices in 1 file: 0 duplicate tags, 1 overlap, 0 face mismatches. 1 file failed.
+
+      """
+    expect ran.exit_code == 2
   })
 }
 

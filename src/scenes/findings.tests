@@ -3,6 +3,72 @@ import server/scenarios { run_command, write_file }
 import ../main { play }
 import ../samples { export, nothing_found }
 
+test "overlaps are found across files and at both faces, in order of rack and unit" with scenarios {
+  play(() => {
+    write_file("a.csv", export([
+      "AMS,R2,A-1,9,1,front,full",
+      "AMS,R2,A-1,1,2,rear,full",
+      "AMS,R2,A-2,5,1,front,full",
+      "AMS,R10,A-3,7,1,front,half",
+    ]))
+    write_file("b.csv", export([
+      "AMS,R2,B-1,9,1,rear,half",
+      "AMS,R2,B-2,2,1,front,half",
+      "AMS,R10,B-3,7,1,front,half",
+    ]))
+    ran = run_command("b.csv a.csv")
+    expect ran.stdout == """
+      Overlapping devices
+        site AMS, rack R10, line 5 of a.csv: A-3, U7 front, half depth
+        site AMS, rack R10, line 4 of b.csv: B-3, U7 front, half depth
+
+      Overlapping devices
+        site AMS, rack R2, line 2 of a.csv: A-1, U9 front, full depth
+        site AMS, rack R2, line 3 of a.csv: A-1, U1-U2 rear, full depth
+        site AMS, rack R2, line 3 of b.csv: B-2, U2 front, half depth
+
+      Overlapping devices
+        site AMS, rack R2, line 2 of a.csv: A-1, U9 front, full depth
+        site AMS, rack R2, line 3 of a.csv: A-1, U1-U2 rear, full depth
+        site AMS, rack R2, line 2 of b.csv: B-1, U9 rear, half depth
+
+      Front and rear disagree
+        site AMS, rack R2, line 2 of a.csv: A-1, U9 front, full depth
+        site AMS, rack R2, line 3 of a.csv: A-1, U1-U2 rear, full depth
+
+      Audited 6 devices in 2 files: 0 duplicate tags, 3 overlaps, 1 face mismatch.
+
+      """
+    expect ran.exit_code == 1
+  })
+}
+
+test "a front and a rear in different files or racks are a duplicate, and not a mismatch"
+    with scenarios {
+  play(() => {
+    write_file("front.csv", export([
+      "AMS,R1,A-1,1,1,front,full",
+      "AMS,R2,B\u{1b}1,1,1,front,full",
+      "AMS,R3,B\u{1b}1,2,1,rear,full",
+    ]))
+    write_file("rear.csv", export(["AMS,R1,A-1,5,1,rear,full"]))
+    ran = run_command("front.csv rear.csv")
+    expect ran.stdout == """
+      Duplicate tag A-1
+        site AMS, rack R1, line 2 of front.csv: A-1, U1 front, full depth
+        site AMS, rack R1, line 2 of rear.csv: A-1, U5 rear, full depth
+
+      Duplicate tag B\u{fffd}1
+        site AMS, rack R2, line 3 of front.csv: B\u{fffd}1, U1 front, full depth
+        site AMS, rack R3, line 4 of front.csv: B\u{fffd}1, U2 rear, full depth
+
+      Audited 4 devices in 2 files: 2 duplicate tags, 0 overlaps, 0 face mismatches.
+
+      """
+    expect ran.exit_code == 1
+  })
+}
+
 test "a rear is joined to the front at its position, even if their heights differ" with scenarios {
   play(() => {
     write_file("ams.csv", export([

@@ -131,6 +131,29 @@ test "skipped rows and failed files are listed whatever the site" with scenarios
   })
 }
 
+test "a site's zero-unit gear can be a duplicate of a tag in a file with a skipped row"
+    with scenarios {
+  play(() => {
+    write_file("ams.csv", export([
+      "AMS,R1,T-1,1,1,front,half",
+      "AMS,R1,A-2,1,1,front,half",
+      "AMS,R1,A-3,U4,1,front,half",
+    ]))
+    write_file("fra.csv", export(["FRA,R7,t-1,,0,,"]))
+    ran = run_command("--skip-bad-rows --site=fra ams.csv fra.csv --skip-bad-rows")
+    expect ran.stdout == """
+      Duplicate tag T-1
+        site AMS, rack R1, line 2 of ams.csv: T-1, U1 front, half depth
+        site FRA, rack R7, line 2 of fra.csv: t-1, zero-unit
+
+      Skipped: ams.csv: line 4: position must be a whole number from 1 up
+      Audited 1 device at site fra in 2 files: 1 duplicate tag, 0 overlaps, 0 face mismatches. 1 row skipped.
+
+      """
+    expect ran.exit_code == 2
+  })
+}
+
 test "a site's name can't add a line or an escape to the report" with scenarios {
   play(() => {
     write_ams()
