@@ -1,4 +1,4 @@
-import ./entries { Name }
+import ./names { Name }
 import ./samples { entry, zero_unit }
 
 // Writes each device as its lines, with `=` between faces that agree and `!` between others.

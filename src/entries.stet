@@ -1,5 +1,5 @@
 // An entry is one row of an export. This module says when two entries need the same space.
-import unicode
+import ./names { Name }
 
 pub type Face = front | rear
 pub type Depth = half | full
@@ -23,11 +23,6 @@ pub fn Span.from_position(position: Int, height: Int) -> Span? {
 }
 
 pub fn Span.intersects(self, other: Span) -> Bool { @bottom <= other.top and other.bottom <= @top }
-
-// The name of a site, a rack or an asset tag. It's shown as it was written, and compared by `key`.
-pub type Name { pub readonly written: Text, pub readonly key: Text }
-
-pub fn Name.new(written: Str) -> Name { Name { written, key: unicode.name_key(written) } }
 
 // The sites that a report is about.
 pub type Scope = all_sites | site(Name)

@@ -22,8 +22,3 @@ test "entries that share a unit collide, unless they're half depth and back to b
   deep = entry(3, "B", 2, 3, :rear, :full)
   expect front.collides_with(deep) and deep.collides_with(front)
 }
-
-test "names are compared without regard to case" {
-  expect Name("Zürich").key == Name("ZÜRICH").key
-  expect Name("R01").key != Name("R1").key
-}

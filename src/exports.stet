@@ -2,7 +2,8 @@
 import csv
 import unicode
 import ./devices { Device }
-import ./entries { Depth, Entry, Face, Mount, Name, Span }
+import ./entries { Depth, Entry, Face, Mount, Span }
+import ./names { Name, as_tag, tidy, without_pasted }
 
 pub data InvalidExport { line: Size, reason: Text }
 
@@ -126,7 +127,7 @@ fn no_header(text: Str) -> InvalidExport {
 fn is_blank(rows: csv.Reader, tag_place: Size?) -> Bool {
   for place, value in rows.row {
     written = tidy(value)
-    is_empty = if place == tag_place { read_tag(written) is none } else { written.is_empty() }
+    is_empty = if place == tag_place { as_tag(written) is none } else { written.is_empty() }
     if not is_empty { return false }
   }
 
@@ -140,7 +141,7 @@ fn read_entry(sheet: Sheet) -> Entry {
     line: row.line,
     site: read_name(sheet, :site) else fail invalid(row, "site is blank"),
     rack: read_name(sheet, :rack) else fail invalid(row, "rack is blank"),
-    tag: read_tag(name_cell(sheet, :asset_tag)),
+    tag: as_tag(name_cell(sheet, :asset_tag)),
     mount: if is_zero_unit(sheet) { none } else { read_mount(sheet) },
   }
 }
@@ -194,41 +195,12 @@ fn name_cell(sheet: Sheet, column: Column) -> Text {
   written
 }
 
-// What sites write for a missing tag. These are in lower case, as a Name's key is.
-const placeholders: List<Text> = ["n/a", "#n/a", "na", "none", "null", "unknown", "tbd", "-", "?"]
-
-fn read_tag(written: Str) -> Name? {
-  tag = Name(written)
-  if written.is_empty() or placeholders.has(tag.key) { none } else { tag }
-}
-
 fn read_count(sheet: Sheet, column: Column) -> Int {
   if cell(sheet, column).to_int() is some(count) and count >= 1 { return count }
   fail invalid(sheet.rows, "{column.name} must be a whole number from 1 up")
 }
 
 fn cell(sheet: Sheet, column: Column) -> Text { tidy(sheet.rows.row[sheet.places[Int(column)]]) }
-
-// The text of a cell, or of --site, as it's compared and shown.
-pub fn tidy(value: Str) -> Text {
-  // Nearly every cell is ASCII, which has no pasted characters to look for.
-  if value.is_ascii() { unicode.trim(value) } else { unicode.trim(without_pasted(value)) }
-}
-
-// Drops the invisible characters that come with pasted text, and makes a no-break space plain.
-fn without_pasted(value: Str) -> Text {
-  var plain = ""
-  for c in value.chars {
-    match c {
-      '\u{ad}' | '\u{61c}' | '\u{feff}' => {}
-      '\u{200b}'..='\u{200f}' | '\u{202a}'..='\u{202e}' | '\u{2060}'..='\u{2069}' => {}
-      '\u{a0}' => plain.push(' ')
-      else => plain.push_char(c)
-    }
-  }
-
-  plain
-}
 
 fn invalid(row: csv.Reader, reason: Str) -> InvalidExport {
   InvalidExport { line: row.line, reason }

@@ -388,21 +388,6 @@ test "no invisible character changes what's read, wherever it is in a cell's tex
   }
 }
 
-test "inside a name, a no-break space is a space, and only the invisible characters are dropped" {
-  for code in 0..=0x10ffff {
-    c = Char.of(u32(code)) else continue
-    expected = if invisible.contains("{c}") {
-      "AB"
-    } else if c == '\u{a0}' {
-      "A B"
-    } else {
-      "A{c}B"
-    }
-
-    expect tidy("A{c}B") == expected
-  }
-}
-
 test "an invisible character outside a cell's quotes is in no cell's text, and fails the file" {
   expect row_refusal("AMS,R1,\u{200e}\"B\",1,1,front,half")
     == "3: an unquoted cell contains a quote"

@@ -1,7 +1,8 @@
 // Indexes the devices of every site, and works out what's wrong with them.
 import ./devices { Device }
-import ./entries { Name, RackId, Scope }
+import ./entries { RackId, Scope }
 import ./exports { Export }
+import ./names { Name }
 import ./overlaps
 
 part proofs/order

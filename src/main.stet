@@ -4,8 +4,8 @@
 import cli
 import io
 import ./audit
-import ./entries { Name, Scope }
-import ./exports
+import ./entries { Scope }
+import ./names { Name }
 import ./report { Report }
 
 // Audits rack elevation exports for duplicate asset tags, overlapping devices, and full-depth
@@ -24,7 +24,7 @@ data Options {
 }
 
 type Files = List<cli.File> where it.size > 0
-type SiteName = Text where not exports.tidy(it).is_empty(), "can't be blank"
+type SiteName = Text where not names.tidy(it).is_empty(), "can't be blank"
 
 Options is cli.Cli { files as "FILE", site as "--site NAME" }
 
@@ -34,7 +34,7 @@ fn Options.skips_bad_rows(self) -> Bool { not @skip_bad_rows.is_empty() }
 fn Options.scope(self) -> Scope {
   claim (result == :all_sites) == (@site is none)
 
-  if @site is some(typed) { :site(Name(exports.tidy(typed))) } else { :all_sites }
+  if @site is some(typed) { :site(Name(names.tidy(typed))) } else { :all_sites }
 }
 
 fn exit_code(outcome: Report) -> u8 {

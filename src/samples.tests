@@ -1,5 +1,6 @@
 // Short ways to build values in tests.
-import ./entries { Depth, Entry, Face, Mount, Name, Span }
+import ./entries { Depth, Entry, Face, Mount, Span }
+import ./names { Name }
 
 // An entry in rack R1 of site AMS. An empty tag means that it has none.
 pub fn entry(line: Size, tag: Str, bottom: Int, top: Int, face: Face, depth: Depth) -> Entry {
