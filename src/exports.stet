@@ -4,6 +4,7 @@ import unicode
 import ./devices { Device }
 import ./entries { Depth, Entry, Face, Mount, Span }
 import ./names { Name, as_tag, tidy, without_pasted }
+import ./stray_quotes
 
 pub data InvalidExport { line: Size, reason: Text }
 
@@ -164,17 +165,8 @@ fn read_mount(sheet: Sheet) -> Mount {
   }
 }
 
-// Stray quotes can make one row out of several. It then has the wrong width, or their separators
-// end up in its cells. Such a row is never skipped, since that would hide all but the first.
 fn check_not_run_together(rows: csv.Reader, width: Size) {
-  line_breaks = rows.row.sum(value => value.count("\n"))
-  if line_breaks == 0 { return }
-
-  check_width(rows, width)
-  if rows.row.sum(value => value.count(",")) >= width - 1 {
-    last_line = rows.line + line_breaks
-    fail invalid(rows, "the row runs on to line {last_line}, so a stray quote may be hiding rows")
-  }
+  if stray_quotes.suspicion(rows, width) is some(reason) { fail invalid(rows, reason) }
 }
 
 fn check_width(rows: csv.Reader, width: Size) {

@@ -3,7 +3,26 @@ import ./samples { Placeholder, entry, export, export_with_notes, invisible, zer
 
 pub fn parsed(file: Str, text: Str) -> Export { Export(file, parse(text).entries) }
 
-fn entries_in(text: Str) -> List<Entry> { parse(text).entries }
+pub fn entries_in(text: Str) -> List<Entry> { parse(text).entries }
+
+pub fn refusal(text: Str) -> Text {
+  _ = entries_in(text) catch problem { return "{problem.line}: {problem.reason}" }
+  "accepted"
+}
+
+pub fn row_refusal(row: Str) -> Text { refusal(export(["AMS,R1,A,1,1,front,half", row])) }
+
+// Gives the lines that are read and the rows that are skipped, or else why the file fails.
+pub fn when_skipping(text: Str) -> Text {
+  found = parse(text, skip_bad_rows: true) catch problem {
+    return "{problem.line}: {problem.reason}"
+  }
+
+  skipped = found.skipped.map(row => ", skipped {row.line}: {row.reason}")
+  "read {found.entries.map(row => row.line)}{skipped.join("")}"
+}
+
+pub const good_row = "AMS,R1,A,1,1,front,half"
 
 test "each row is an entry" {
   expect entries_in(export(["AMS,R1,A,10,2,front,full", "AMS,R1,,3,1,rear,half"]))
@@ -77,13 +96,6 @@ test "an added column matters only if it repeats one that's read" (added: List<(
     expect entries_in(text) == [entry(2, "A", 1, 1, :front, :half)]
   }
 }
-
-fn refusal(text: Str) -> Text {
-  _ = entries_in(text) catch problem { return "{problem.line}: {problem.reason}" }
-  "accepted"
-}
-
-fn row_refusal(row: Str) -> Text { refusal(export(["AMS,R1,A,1,1,front,half", row])) }
 
 test row_refusal {
   " ,R1,B,1,1,front,half"                     => "3: site is blank"
@@ -169,114 +181,6 @@ test "a placeholder is read as a blank tag is, even in a row that's blank, short
   if refusal(with_blank) == "accepted" { expect entries_in(with_word) == entries_in(with_blank) }
 }
 
-fn runs_on(first: Int, last: Int) -> Text {
-  "{first}: the row runs on to line {last}, so a stray quote may be hiding rows"
-}
-
-test "rows that run together are refused, whichever column the quotes are in" {
-  expect refusal(
-    export(["FRA,R1,F-1,1,1,front,full", `FRA,R1,",1,1,rear,full`, `FRA,R1,",9,1,rear,full`])
-      .replace("\n", each("\n", "\r\n"))
-  ) == runs_on(3, 4)
-
-  // No one cell has all the commas.
-  expect refusal(export([
-    "LHR,R1,L-1,1,1,front,full",
-    `",",",1,1,rear,full`,
-    `",",",5,1,front,full`,
-  ])) == runs_on(3, 4)
-}
-
-test "stray quotes can't hide a row in the cells that zero-unit gear doesn't use" {
-  expect refusal(export([`AMS,R1,P-1,,0,,"`, `AMS,R1,P-2,,0,,"`])) == runs_on(2, 3)
-}
-
-test "a header that runs on is refused before its headings are checked" {
-  row = "AMS,R1,A-1,1,1,front,full,\"\n"
-  expect refusal("site,rack,asset_tag,position,height,face,depth,\"\n{row}") == runs_on(1, 2)
-  expect refusal("\nsite,site,asset_tag,position,height,face,depth,\"\n{row}") == runs_on(2, 3)
-  expect refusal("\"site\nrack\"\n") == runs_on(1, 2)
-
-  // A blank row isn't a header, even if it's the only row.
-  expect refusal("\"\n\"") == "1: the header has no site column"
-}
-
-test "a row that runs on is refused after its cells are counted, and before they're read" {
-  expect refusal(export([
-    `AMS,R1,A-1,1,1,front,"`,
-    "AMS,R1,A-2,2,1,front,full",
-    `AMS,R1,",3,1,front,full`,
-  ])) == "2: a row has a different number of cells than the header"
-
-  expect refusal(export([`LHR,R1,L-1,1,",front,full`, `LHR,R1,L-2,2,",front,full`]))
-    == runs_on(2, 3)
-
-  expect refusal(export_with_notes([
-    "FRA,R1,F-1,0,1,front,full,",
-    `FRA,R1,F-2,2,1,front,full,"`,
-    `FRA,R1,F-3,3,1,front,full,"`,
-  ])) == "2: position must be a whole number from 1 up"
-}
-
-test "a comment is refused only if it has several lines, and the row has the commas for two" {
-  notes = each(1..=3)
-  (in_tag, in_comment, line_breaks) = (each(0..=2), each(0..=10), each(0..=2))
-  header = "site,rack,asset_tag,position,height,face,depth{",notes".repeat(notes)}\n"
-  tag = "A{",".repeat(in_tag)}"
-  comment = "{"x,".repeat(in_comment)}{"\n".repeat(line_breaks)}"
-  text = "{header}AMS,R1,\"{tag}\",1,1,front,half{",".repeat(notes)}\"{comment}\"\n"
-  if line_breaks > 0 and in_tag + in_comment >= header.count(",") {
-    expect refusal(text) == runs_on(2, 2 + line_breaks)
-  } else {
-    expect entries_in(text) == [entry(2, tag, 1, 1, :front, :half)]
-  }
-}
-
-// Checks that an export with a device on each line from the second is read in full or refused. If
-// bad rows are skipped, each line has to be read or skipped, and not both.
-fn expect_no_hidden_row(text: Str, device_count: Size) {
-  for skip_bad_rows in [false, true] {
-    found = parse(text, skip_bad_rows) catch _ { continue }
-    lines = found.entries.map(row => Int(row.line)) + found.skipped.map(row => Int(row.line))
-    expect lines.sorted() == List.filled_by(device_count, i => i + 2)
-    expect skip_bad_rows or (found.skipped.is_empty() and lines.is_sorted())
-  }
-}
-
-test "no two stray quotes hide a row, wherever they fall below the header" {
-  (before, after) = each(("", ""), ("notes,", ""), ("", ",notes"))
-  ending = each("\n", "\r\n")
-  lines = export(["S,R,A,1,1,rear,half", "S,R,,2,1,rear,half", "S,R,C,3,1,rear,half"])
-    .lines()
-    .map(line => "{before}{line}{after}{ending}")
-  rows = lines[1..].join("")
-  for second in 0..=rows.size {
-    for first in 0..=second {
-      expect_no_hidden_row("{lines[0]}{rows[..first]}\"{rows[first..second]}\"{rows[second..]}", 3)
-    }
-  }
-}
-
-// What's typed in a cell that may hold anything.
-table Typed  | text: Str {
-  nothing    | ""
-  word       | "x"
-  ditto      | "\""
-  opened     | "\"x"
-  closed     | "x\""
-  quoted     | "\"x\""
-  two_quotes | "\"\""
-}
-
-test "no number of stray quotes hides a row" (rows: List<(Typed, Typed, Typed)>) {
-  var text = "notes,site,rack,asset_tag,position,height,face,depth,notes\n"
-  for (first, tag, last) in rows {
-    text += "{first.text},AMS,R1,{tag.text},1,1,front,half,{last.text}\n"
-  }
-
-  expect_no_hidden_row(text, rows.size)
-}
-
 test "a damaged export doesn't hang or crash the parser" (position: u16, new_byte: u8?) {
   var input = copy from_spreadsheet.bytes
   index = Int(position) % input.size
@@ -286,18 +190,6 @@ test "a damaged export doesn't hang or crash the parser" (position: u16, new_byt
     () => refusal(input.utf8_lossy()) + when_skipping(input.utf8_lossy()),
   )
 }
-
-// Gives the lines that are read and the rows that are skipped, or else why the file fails.
-fn when_skipping(text: Str) -> Text {
-  found = parse(text, skip_bad_rows: true) catch problem {
-    return "{problem.line}: {problem.reason}"
-  }
-
-  skipped = found.skipped.map(row => ", skipped {row.line}: {row.reason}")
-  "read {found.entries.map(row => row.line)}{skipped.join("")}"
-}
-
-const good_row = "AMS,R1,A,1,1,front,half"
 
 test "a bad row is skipped for the reason that would fail its file" {
   row = each(
@@ -320,21 +212,6 @@ test "a bad row is skipped for the reason that would fail its file" {
 test "a blank row isn't listed as skipped" {
   blank = each("", " ", ",,", ",,,,,,", ",,N/A", ",,,,,,,,,", "\"\n\",,,,,,", "\"\r\"")
   expect when_skipping(export([good_row, blank])) == "read [2]"
-}
-
-test "below the header, a blank row of several lines needs the header's number of cells" {
-  first_cells = each("\"\n\"", "\" \r\n\n\"", ",,\"\nN/A\"")
-  blank = first_cells + ",".repeat(each(0..=12))
-  text = "{blank.replace("N/A", "")}\n{export([good_row])}"
-  expect entries_in(text).size == 1
-
-  if blank.count(",") == 6 {
-    expect when_skipping(export([good_row, blank])) == "read [2]"
-    expect row_refusal(blank) == "accepted"
-  } else {
-    expect row_refusal(blank) == "3: a row has a different number of cells than the header"
-    expect when_skipping(export([good_row, blank])) == row_refusal(blank)
-  }
 }
 
 test "a bad row of several lines is skipped by its first line" {
