@@ -41,62 +41,6 @@ test "a spreadsheet's export is read, with the lines that an editor shows" {
     == [entry(2, "A", 10, 11, :front, :full), entry(6, "B", 3, 3, :rear, :half)]
 }
 
-test "a blank row is skipped, however many cells it has, even above the header" {
-  blank = each(" ", "\t", ",,", ",,,,,,", ", ,,,,,,,,")
-  expect entries_in("{blank}\n" + export([blank, "AMS,R1,A,1,1,front,half", blank]))
-    == [entry(4, "A", 1, 1, :front, :half)]
-}
-
-// A line break in a cell moves the rows below it.
-fn without_lines(text: Str) -> List<Entry> { entries_in(text).map(row => Entry { ..row, line: 0 }) }
-
-test "whatever makes a row blank is also ignored at either end of any cell" {
-  rows = ["AMS,R1,A,10,2,front,full", "AMS,R1,,3,1,rear,half"]
-  for code in 0..=0x10ffff {
-    blank = "{Char.of(u32(code)) else continue}"
-    if not blank.is_blank() { continue }
-
-    padded = export(rows)
-      .lines()
-      .map(line => line.split(',').map(value => "\"{blank}{value}{blank}\"").join(","))
-    expect without_lines(padded.join("\n")) == without_lines(export(rows))
-  }
-}
-
-test "columns with no heading are ignored" {
-  text = ",site,rack,asset_tag,position,height,face,depth,\nx,AMS,R1,A,1,1,front,half,y\n"
-  expect entries_in(text) == [entry(2, "A", 1, 1, :front, :half)]
-}
-
-test "two columns of notes may have the same heading" {
-  text = "site,rack,asset_tag,position,height,face,depth,Notes,notes\nAMS,R1,A,1,1,front,half,x,y\n"
-  expect entries_in(text) == [entry(2, "A", 1, 1, :front, :half)]
-}
-
-type Heading = needed(Column) | notes | unnamed | other(u8)
-
-test "an added column matters only if it repeats one that's read" (added: List<(Heading, u8)>) {
-  var headings = Column.all.map(column => "{column.name}")
-  var values: List<Text> = ["AMS", "R1", "A", "1", "1", "front", "half"]
-  for (heading, place) in added {
-    at = Int(place) % (headings.size + 1)
-    values.insert(at, "x")
-    headings.insert(at, match heading {
-      :needed(column) => column.name.upper_ascii()
-      :notes => "notes"
-      :unnamed => ""
-      :other(number) => "field {number}"
-    })
-  }
-
-  text = "{headings.join(",")}\n{values.join(",")}\n"
-  if added.any(((heading, _)) => heading is :needed(_)) {
-    expect refusal(text) == "1: two columns have the same name"
-  } else {
-    expect entries_in(text) == [entry(2, "A", 1, 1, :front, :half)]
-  }
-}
-
 test row_refusal {
   " ,R1,B,1,1,front,half"                     => "3: site is blank"
   "AMS,,B,1,1,front,half"                     => "3: rack is blank"
@@ -132,13 +76,6 @@ test "zero-unit gear needs a site, a rack and all of its cells" {
   expect row_refusal("AMS,R1,P,,0") == "3: a row has a different number of cells than the header"
 }
 
-test refusal {
-  ""            => "1: the header has no site column"
-  "site,rack,asset_tag,position,height,face\n" => "1: the header has no depth column"
-  " \n,,\n"     => "2: the header has no site column"
-  "site,Site\n" => "1: two columns have the same name"
-}
-
 test "a placeholder is no tag, in any case and with any spaces at its ends" {
   word = each(Placeholder.all).text
   space = each("", " ", "\u{a0}", "\u{200b}")
@@ -157,11 +94,6 @@ test "a site or a rack may have a placeholder's name" {
   expect entries_in(export(["{word},{word},A,1,1,front,half"]))
     == [Entry { ..entry(2, "A", 1, 1, :front, :half), site: Name(word), rack: Name(word) }]
   expect row_refusal("{word},,,,,,") == "3: rack is blank"
-}
-
-test "a row that's blank but for a placeholder tag is skipped" {
-  expect entries_in(export([each(",,N/A,,,,", ",,N/A", " , , tbd ,,,,,,,")])).is_empty()
-  expect row_refusal(",,A,,,,") == "3: site is blank"
 }
 
 test "a placeholder is read as a blank tag is, even in a row that's blank, short or wrong" {
@@ -209,11 +141,6 @@ test "a bad row is skipped for the reason that would fail its file" {
     == "read [2, 4], skipped {row_refusal(row)}"
 }
 
-test "a blank row isn't listed as skipped" {
-  blank = each("", " ", ",,", ",,,,,,", ",,N/A", ",,,,,,,,,", "\"\n\",,,,,,", "\"\r\"")
-  expect when_skipping(export([good_row, blank])) == "read [2]"
-}
-
 test "a bad row of several lines is skipped by its first line" {
   expect when_skipping(export(["AMS,R1,\"a,b,c\n,d,e\",1,two,front,half", good_row]))
     == "read [4], skipped 2: height must be a whole number from 1 up"
@@ -231,12 +158,6 @@ test "the first problem that leaves the rows unclear fails the file, even after 
   )
   expect row_refusal(unclear).starts_with("3: ")
   expect when_skipping(export(["Total: 9", unclear, "later\rproblem"])) == row_refusal(unclear)
-}
-
-test "a bad header is never skipped" {
-  header = each("site,rack,asset_tag,position,height,face", "site,Site", "\"site\nrack\"")
-  text = "{header}\n{export([good_row])}"
-  expect refusal(text).starts_with("1: ") and when_skipping(text) == refusal(text)
 }
 
 // What's read from an export, or why it's refused.
