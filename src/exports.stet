@@ -1,9 +1,9 @@
-// Reads the text of one site's export.
-import csv
+// Turns the text of one site's export into its devices.
 import ./devices { Device }
-import ./entries { Depth, Entry, Face, Mount, Span }
-import ./names { Name, as_tag }
-import ./sheets { Column, Sheet }
+import ./entries { Entry }
+import ./names { Name }
+import ./sheets { Sheet }
+import ./values { read_entry }
 
 pub data InvalidExport { line: Size, reason: Text }
 
@@ -71,56 +71,4 @@ spec fn has_ditto(entry: Entry) -> Bool {
 
 spec fn is_ditto(name: Name) -> Bool {
   name.written == "\"" or name.written == "“" or name.written == "”"
-}
-
-fn read_entry(sheet: Sheet) -> Entry {
-  if not sheet.is_row_as_wide_as_header() {
-    fail invalid(sheet, "{csv.ErrorKind.wrong_cell_count.message()}")
-  }
-
-  Entry {
-    line: sheet.line(),
-    site: read_name(sheet, :site) else fail invalid(sheet, "site is blank"),
-    rack: read_name(sheet, :rack) else fail invalid(sheet, "rack is blank"),
-    tag: as_tag(name_cell(sheet, :asset_tag)),
-    mount: if is_zero_unit(sheet) { none } else { read_mount(sheet) },
-  }
-}
-
-fn is_zero_unit(sheet: Sheet) -> Bool {
-  if sheet.cell(:height).to_int() != 0 { return false }
-  position = sheet.cell(:position)
-  position.is_empty() or position.to_int() == 0
-}
-
-fn read_mount(sheet: Sheet) -> Mount {
-  Mount {
-    span: Span.from_position(read_count(sheet, :position), read_count(sheet, :height))
-      else fail invalid(sheet, "position and height are too large"),
-    face: Face.from_name(sheet.cell(:face).lower_ascii())
-      else fail invalid(sheet, "face must be front or rear"),
-    depth: Depth.from_name(sheet.cell(:depth).lower_ascii())
-      else fail invalid(sheet, "depth must be full or half"),
-  }
-}
-
-fn read_name(sheet: Sheet, column: Column) -> Name? {
-  written = name_cell(sheet, column)
-  if written.is_empty() { none } else { Name(written) }
-}
-
-// A ditto mark isn't read as the name above it, since the rows may have been sorted or filtered.
-fn name_cell(sheet: Sheet, column: Column) -> Text {
-  written = sheet.cell(column)
-  if written is "\"" | "“" | "”" { fail invalid(sheet, "{column.name} is a ditto mark") }
-  written
-}
-
-fn read_count(sheet: Sheet, column: Column) -> Int {
-  if sheet.cell(column).to_int() is some(count) and count >= 1 { return count }
-  fail invalid(sheet, "{column.name} must be a whole number from 1 up")
-}
-
-fn invalid(sheet: Sheet, reason: Str) -> InvalidExport {
-  InvalidExport { line: sheet.line(), reason }
 }
