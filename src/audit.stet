@@ -9,7 +9,8 @@ import server/mailbox
 import ./entries { Scope }
 import ./exports { Export }
 import ./inventory { Inventory }
-import ./report { FailedFile, Report, SkippedRow }
+import ./problems { BadRow, FailedFile }
+import ./report { Report }
 import ./sources { Source }
 
 // This bounds the open files and the text in memory. Further files wait for their turn.
@@ -19,9 +20,9 @@ const files_at_once = 64
 shared port Intake = mailbox.Mailbox<Export, ()>
 
 // How a file's task ended. A file that fails has no skipped rows.
-type Outcome = audited(skipped: List<SkippedRow>) | failed(FailedFile)
+type Outcome = audited(skipped: List<BadRow>) | failed(FailedFile)
 
-fn Outcome.skipped(self) -> List<SkippedRow> {
+fn Outcome.skipped(self) -> List<BadRow> {
   if self is :audited(rows) { rows } else { [] }
 }
 
@@ -139,19 +140,13 @@ fn submit(source: Source, skip_bad_rows: Bool) -> Outcome {
   :audited(skipped)
 }
 
-data Loaded { export: Export, skipped: List<SkippedRow> }
+data Loaded { export: Export, skipped: List<BadRow> }
 
 fn Loaded.new(file: Str, rows: exports.Rows) -> Loaded {
   claim result.export == Export(file, rows.entries)
-  claim result.skipped.size == rows.skipped.size
-  claim every i, row in result.skipped {
-    row.file == file and row.line == rows.skipped[i].line and row.reason == rows.skipped[i].reason
-  }
+  claim result.skipped == rows.skipped
 
-  Loaded {
-    export: Export(file, rows.entries),
-    skipped: rows.skipped.map(row => SkippedRow { file, line: row.line, reason: row.reason }),
-  }
+  Loaded { export: Export(file, rows.entries), skipped: rows.skipped }
 }
 
 // Other threads do both the reading and the parsing, so a slow or large file holds up no other.
@@ -160,17 +155,14 @@ fn load(source: Source, skip_bad_rows: Bool) -> Loaded {
   claim if fails FailedFile(failure) { failure.file == source.file.text() }
 
   // A file isn't refused without cause, and one that might be a repeat is always refused.
-  claim fails
-    == (source.target is :unknown(_)
-      or io.read_text failed _
-      or exports.parse failed _
-      or any exports.parse(_, _) returned rows { rows.entries.size + rows.skipped.size == 0 })
+  claim fails == (source.target is :unknown(_) or io.read_text failed _ or exports.parse failed _)
 
   // The result has all the rows that are parsed from the whole of this file.
   claim if succeeds {
     any io.read_text(path, _) returned text {
       path.display() == source.file.path().display()
-        and result == Loaded(source.file.text(), exports.parse(text, skip_bad_rows))
+        and result
+          == Loaded(source.file.text(), exports.parse(source.file.text(), text, skip_bad_rows))
     }
   }
 
@@ -184,14 +176,6 @@ fn load(source: Source, skip_bad_rows: Bool) -> Loaded {
     }
   }
 
-  parsed = cores.compute(() => Loaded(name, exports.parse(text, skip_bad_rows))) catch problem {
-    fail FailedFile { file: name, reason: "line {problem.line}: {problem.reason}" }
-  }
-
-  loaded = take parsed else panic("nothing cancels a parse, or gives it a deadline")
-  if loaded.export.devices.is_empty() and loaded.skipped.is_empty() {
-    fail FailedFile { file: name, reason: "there are no rows below the header" }
-  }
-
-  loaded
+  parsed = cores.compute(() => Loaded(name, exports.parse(name, text, skip_bad_rows)))
+  take parsed else panic("nothing cancels a parse, or gives it a deadline")
 }

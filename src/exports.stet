@@ -2,10 +2,9 @@
 import ./devices { Device }
 import ./entries { Entry }
 import ./names { Name }
+import ./problems { BadRow, FailedFile }
 import ./sheets { Sheet }
 import ./values { read_entry }
-
-pub data InvalidExport { line: Size, reason: Text }
 
 // All the devices of one file.
 pub type Export { pub readonly file: Text, pub readonly devices: List<Frozen<Device>> }
@@ -27,10 +26,10 @@ pub fn Export.new(file: Str, listed: [Entry]) -> Export {
 }
 
 // Each row below the header that isn't blank is in one of these lists, in the order of its line.
-pub data Rows { entries: List<Entry>, skipped: List<InvalidExport> }
+pub data Rows { entries: List<Entry>, skipped: List<BadRow> }
 
-// Fails at the first line that's wrong and can't be skipped.
-pub fn parse(text: Str, skip_bad_rows: Bool = false) -> Rows {
+// Fails at the first line that's wrong and can't be skipped, or if there are no rows.
+pub fn parse(file: Str, text: Str, skip_bad_rows: Bool = false) -> Rows {
   claim if succeeds and not skip_bad_rows { result.skipped.is_empty() }
 
   // No row that was looked at is lost: it's an entry, or it's skipped, and not both.
@@ -39,7 +38,7 @@ pub fn parse(text: Str, skip_bad_rows: Bool = false) -> Rows {
   }
 
   claim if succeeds {
-    every read_entry(_) failed problem { result.skipped.has(problem) }
+    every read_entry(_) failed row { result.skipped.has(row) }
   }
 
   claim if succeeds {
@@ -51,15 +50,19 @@ pub fn parse(text: Str, skip_bad_rows: Bool = false) -> Rows {
     every entry in result.entries { not has_ditto(entry) }
   }
 
-  var sheet = Sheet(text), found = Rows { entries: [], skipped: [] }
+  var sheet = Sheet(file, text), found = Rows { entries: [], skipped: [] }
   while sheet.next_row() {
-    entry = read_entry(sheet) catch problem {
-      if not skip_bad_rows { fail problem }
-      found.skipped.push(problem)
+    entry = read_entry(sheet) catch row {
+      if not skip_bad_rows { fail FailedFile.at_line(file, row.line, row.reason) }
+      found.skipped.push(row)
       continue
     }
 
     found.entries.push(entry)
+  }
+
+  if found.entries.is_empty() and found.skipped.is_empty() {
+    fail FailedFile { file, reason: "there are no rows below the header" }
   }
 
   found

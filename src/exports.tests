@@ -1,12 +1,12 @@
 import tasks
 import ./samples { entry, export, invisible }
 
-pub fn parsed(file: Str, text: Str) -> Export { Export(file, parse(text).entries) }
+pub fn parsed(file: Str, text: Str) -> Export { Export(file, parse(file, text).entries) }
 
-pub fn entries_in(text: Str) -> List<Entry> { parse(text).entries }
+pub fn entries_in(text: Str) -> List<Entry> { parse("ams.csv", text).entries }
 
 pub fn refusal(text: Str) -> Text {
-  _ = entries_in(text) catch problem { return "{problem.line}: {problem.reason}" }
+  _ = entries_in(text) catch problem { return problem.reason }
   "accepted"
 }
 
@@ -14,11 +14,9 @@ pub fn row_refusal(row: Str) -> Text { refusal(export([good_row, row])) }
 
 // Gives the lines that are read and the rows that are skipped, or else why the file fails.
 pub fn when_skipping(text: Str) -> Text {
-  found = parse(text, skip_bad_rows: true) catch problem {
-    return "{problem.line}: {problem.reason}"
-  }
+  found = parse("ams.csv", text, skip_bad_rows: true) catch problem { return problem.reason }
 
-  skipped = found.skipped.map(row => ", skipped {row.line}: {row.reason}")
+  skipped = found.skipped.map(row => ", skipped line {row.line}: {row.reason}")
   "read {found.entries.map(row => row.line)}{skipped.join("")}"
 }
 
@@ -27,7 +25,12 @@ pub const good_row = "AMS,R1,A,1,1,front,half"
 test "each row is an entry" {
   expect entries_in(export(["AMS,R1,A,10,2,front,full", "AMS,R1,,3,1,rear,half"]))
     == [entry(2, "A", 10, 11, :front, :full), entry(3, "", 3, 3, :rear, :half)]
-  expect entries_in(export([])).is_empty()
+}
+
+test "an export with no rows is refused, even when bad rows are skipped" {
+  text = export([])
+  expect refusal(text) == "there are no rows below the header"
+  expect when_skipping(text) == refusal(text)
 }
 
 // It has a byte-order mark, CR LF, blank rows, stray spaces, and a cell that takes two lines.
@@ -71,7 +74,7 @@ test "a bad row is skipped for the reason that would fail its file" {
 
 test "a bad row of several lines is skipped by its first line" {
   expect when_skipping(export(["AMS,R1,\"a,b,c\n,d,e\",1,two,front,half", good_row]))
-    == "read [4], skipped 2: height must be a whole number from 1 up"
+    == "read [4], skipped line 2: height must be a whole number from 1 up"
 }
 
 test "the first problem that leaves the rows unclear fails the file, even after a bad row" {
@@ -84,13 +87,13 @@ test "the first problem that leaves the rows unclear fails the file, even after 
     "AMS,R1,\"B\n\",1,1,front,half,",
     "AMS,R1,\"B,,,\n,,,\",x,1,front,half",
   )
-  expect row_refusal(unclear).starts_with("3: ")
+  expect row_refusal(unclear).starts_with("line 3: ")
   expect when_skipping(export(["Total: 9", unclear, "later\rproblem"])) == row_refusal(unclear)
 }
 
 // What's read from an export, or why it's refused.
 fn reading(text: Str) -> (List<Entry>, Text) {
-  (parse(text, skip_bad_rows: true).entries catch _ { [] }, when_skipping(text))
+  (parse("ams.csv", text, skip_bad_rows: true).entries catch _ { [] }, when_skipping(text))
 }
 
 test "no invisible character changes what's read, wherever it is in a cell's text" {
@@ -116,7 +119,7 @@ test "no invisible character changes what's read, wherever it is in a cell's tex
 
 test "an invisible character outside a cell's quotes is in no cell's text, and fails the file" {
   expect row_refusal("AMS,R1,\u{200e}\"B\",1,1,front,half")
-    == "3: an unquoted cell contains a quote"
+    == "line 3: an unquoted cell contains a quote"
   expect row_refusal("AMS,R1,\"B\"\u{200e},1,1,front,half")
-    == "3: there's text after a cell's closing quote"
+    == "line 3: there's text after a cell's closing quote"
 }

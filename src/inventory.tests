@@ -7,9 +7,11 @@ import ./samples { export }
 
 fn export_of(file: Str, rows: [Str]) -> Export { parsed(file, export(rows)) }
 
-// An export for each of the model's files.
+// An export for each of the model's files that has a row below its header.
 fn exports_of(text_of: fn(model.File) -> Text) -> List<Export> {
-  model.File.all.map(file => parsed(file.name, text_of(file)))
+  model.File.all
+    .filter(file => text_of(file).trim().lines().size > 1)
+    .map(file => parsed(file.name, text_of(file)))
 }
 
 fn inventory_of(arrivals: [Export]) -> Inventory {

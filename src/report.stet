@@ -3,10 +3,7 @@ import printf
 import ./devices { Device }
 import ./entries { Entry, Scope, Span }
 import ./inventory { Findings }
-
-pub data FailedFile { file: Text, reason: Text }
-
-pub data SkippedRow { file: Text, line: Size, reason: Text }
+import ./problems { BadRow, FailedFile }
 
 // The scope narrows only the count of devices and the findings. A skipped row or a failed file
 // might belong to any site.
@@ -15,7 +12,7 @@ pub data Report {
   files_read: Int,
   device_count: Int,
   findings: Findings,
-  skipped: List<SkippedRow>,
+  skipped: List<BadRow>,
   failed: List<FailedFile>,
 }
 
@@ -96,7 +93,7 @@ fn write_finding<E>(heading: Str, involved: [Frozen<Device>], print: fn(Str) fai
   print("")
 }
 
-fn write_skipped<E>(row: SkippedRow, print: fn(Str) fails E) {
+fn write_skipped<E>(row: BadRow, print: fn(Str) fails E) {
   print(printf.replace_control_chars("Skipped: {row.file}: line {row.line}: {row.reason}"))
 }
 

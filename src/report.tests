@@ -1,7 +1,7 @@
-import ./exports { parsed }
+import ./exports { good_row, parsed }
 import ./samples { export }
 
-fn report_on(rows: [Str], failed: [FailedFile] = [], skipped: [SkippedRow] = []) -> Text {
+fn report_on(rows: [Str], failed: [FailedFile] = [], skipped: [BadRow] = []) -> Text {
   var stock = inventory.Inventory.new(), text = ""
   stock.add(parsed("ams.csv", export(rows)))
   report = Report {
@@ -57,7 +57,7 @@ test "an export can't add a line or an escape to the report" {
 }
 
 test "the name of a file with a skipped row can't add a line or an escape to the report" {
-  text =
-    report_on([], skipped: [SkippedRow { file: "a\nb\u{1b}", line: 2, reason: "rack is blank" }])
+  row = BadRow { file: "a\nb\u{1b}", line: 2, reason: "rack is blank" }
+  text = report_on([good_row], skipped: [row])
   expect text.lines()[0] == "Skipped: a\u{fffd}b\u{fffd}: line 2: rack is blank"
 }

@@ -1,41 +1,41 @@
 // Finds an export's header, the rows below it, and each column's cell in a row.
 import csv
 import unicode
-import ./exports { InvalidExport }
 import ./names { as_tag, tidy, without_pasted }
+import ./problems { BadRow, FailedFile }
 import ./stray_quotes
 
 // The names are the headings. An export may have them in any order, and others beside them.
 pub type Column = site | rack | asset_tag | position | height | face | depth
 
 // An export that's read a row at a time. `places` says where each Column is among a row's cells.
-pub type Sheet { reader: csv.Reader, width: Size, places: List<Size> }
+pub type Sheet { file: Str, reader: csv.Reader, width: Size, places: List<Size> }
 
 // Reads as far as the header. This doesn't use `csv.named_reader`, which refuses a blank row unless
 // it's as wide as the header.
-pub fn Sheet.new(text: Str) -> Sheet {
-  reader = find_header(text)
+pub fn Sheet.new(file: Str, text: Str) -> Sheet {
+  reader = find_header(file, text)
   width = reader.row.size
-  check_not_run_together(reader, width)
+  check_not_run_together(file, reader, width)
 
   headings = reader.row.map(heading => unicode.name_key(tidy(heading)))
   if Column.all.any(column => headings.count(heading => heading == column.name) > 1) {
-    fail invalid(reader.line, "{csv.ErrorKind.duplicate_column.message()}")
+    fail FailedFile.at_line(file, reader.line, "{csv.ErrorKind.duplicate_column.message()}")
   }
 
   places: List<Size> = Column.all.map(column => {
     headings.find_where(heading => heading == column.name)
-      else fail invalid(reader.line, "the header has no {column.name} column")
+      else fail FailedFile.at_line(file, reader.line, "the header has no {column.name} column")
   })
 
-  Sheet { reader, width, places }
+  Sheet { file, reader, width, places }
 }
 
 // Moves to the next row that isn't blank. Returns false if there's none.
 pub fn Sheet.next_row(edit self) -> Bool {
   tag_place = @places[Int(Column.asset_tag)]
-  while advance(edit @reader) {
-    check_not_run_together(@reader, @width)
+  while advance(@file, edit @reader) {
+    check_not_run_together(@file, @reader, @width)
     if not is_blank(@reader.row, tag_place) { return true }
   }
 
@@ -45,15 +45,17 @@ pub fn Sheet.next_row(edit self) -> Bool {
 // The line on which the current row starts.
 pub fn Sheet.line(self) -> Size { @reader.line }
 
+pub fn Sheet.bad_row(self, reason: Str) -> BadRow { BadRow { file: @file, line: @line(), reason } }
+
 pub fn Sheet.is_row_as_wide_as_header(self) -> Bool { @reader.row.size == @width }
 
 // The tidied text of a cell. The current row has to be as wide as the header.
 pub fn Sheet.cell(self, column: Column) -> Text { tidy(@reader.row[@places[Int(column)]]) }
 
 // Returns a reader that's at the first row which isn't blank.
-fn find_header(text: Str) -> csv.Reader {
+fn find_header(file: Str, text: Str) -> csv.Reader {
   var reader = csv.reader(text, ','), blank_row_lines = List<Size>()
-  while advance(edit reader) {
+  while advance(file, edit reader) {
     if not is_blank(reader.row, tag_place: none) { return reader }
     blank_row_lines.push(reader.line)
   }
@@ -62,7 +64,7 @@ fn find_header(text: Str) -> csv.Reader {
   // characters. A row's cells can't tell that from one with quotes around them, but its line can.
   lines = text.lines()
   blamed = blank_row_lines.last_where(line => not without_pasted(lines[line - 1]).is_empty())
-  fail invalid(blamed else 1, "the header has no site column")
+  fail FailedFile.at_line(file, blamed else 1, "the header has no site column")
 }
 
 // A spreadsheet saves blank rows as lines of commas. A placeholder for the tag leaves a row blank,
@@ -77,12 +79,14 @@ fn is_blank(row: [Text], tag_place: Size?) -> Bool {
   true
 }
 
-fn advance(edit reader: csv.Reader) -> Bool {
-  reader.next() catch problem { fail invalid(problem.line, "{problem.kind.message()}") }
+fn advance(file: Str, edit reader: csv.Reader) -> Bool {
+  reader.next() catch problem {
+    fail FailedFile.at_line(file, problem.line, "{problem.kind.message()}")
+  }
 }
 
-fn check_not_run_together(reader: csv.Reader, width: Size) {
-  if stray_quotes.suspicion(reader, width) is some(reason) { fail invalid(reader.line, reason) }
+fn check_not_run_together(file: Str, reader: csv.Reader, width: Size) {
+  if stray_quotes.suspicion(reader, width) is some(reason) {
+    fail FailedFile.at_line(file, reader.line, reason)
+  }
 }
-
-fn invalid(line: Size, reason: Str) -> InvalidExport { InvalidExport { line, reason } }

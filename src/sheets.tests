@@ -3,22 +3,22 @@ import ./exports { entries_in, good_row, refusal, row_refusal, when_skipping }
 import ./samples { entry, export }
 
 test refusal {
-  ""            => "1: the header has no site column"
-  "site,rack,asset_tag,position,height,face\n" => "1: the header has no depth column"
-  " \n,,\n"     => "2: the header has no site column"
-  "site,Site\n" => "1: two columns have the same name"
+  ""            => "line 1: the header has no site column"
+  "site,rack,asset_tag,position,height,face\n" => "line 1: the header has no depth column"
+  " \n,,\n"     => "line 2: the header has no site column"
+  "site,Site\n" => "line 1: two columns have the same name"
 }
 
 test "with no header, the last row is blamed, though not a line of only invisible characters" {
-  expect refusal("\n\u{200e}\r\n\u{200e}") == "1: the header has no site column"
+  expect refusal("\n\u{200e}\r\n\u{200e}") == "line 1: the header has no site column"
   last_row = each(",", " ", "\u{a0}", `""`, "\"\u{200e}\"", "\"\n\u{200e}\n\"")
-  expect refusal(",\n\n{last_row}\n\u{200e}\n") == "3: the header has no site column"
+  expect refusal(",\n\n{last_row}\n\u{200e}\n") == "line 3: the header has no site column"
 }
 
 test "a bad header is never skipped" {
   header = each("site,rack,asset_tag,position,height,face", "site,Site", "\"site\nrack\"")
   text = "{header}\n{export([good_row])}"
-  expect refusal(text).starts_with("1: ") and when_skipping(text) == refusal(text)
+  expect refusal(text).starts_with("line 1: ") and when_skipping(text) == refusal(text)
 }
 
 test "columns with no heading are ignored" {
@@ -49,7 +49,7 @@ test "an added column matters only if it repeats one that's read" (added: List<(
 
   text = "{headings.join(",")}\n{values.join(",")}\n"
   if added.any(((heading, _)) => heading is :needed(_)) {
-    expect refusal(text) == "1: two columns have the same name"
+    expect refusal(text) == "line 1: two columns have the same name"
   } else {
     expect entries_in(text) == [entry(2, "A", 1, 1, :front, :half)]
   }
@@ -67,8 +67,9 @@ test "a blank row isn't listed as skipped" {
 }
 
 test "a row that's blank but for a placeholder tag passes in silence" {
-  expect entries_in(export([each(",,N/A,,,,", ",,N/A", " , , tbd ,,,,,,,")])).is_empty()
-  expect row_refusal(",,A,,,,") == "3: site is blank"
+  blank = each(",,N/A,,,,", ",,N/A", " , , tbd ,,,,,,,")
+  expect entries_in(export([blank, good_row])) == [entry(3, "A", 1, 1, :front, :half)]
+  expect row_refusal(",,A,,,,") == "line 3: site is blank"
 }
 
 // A line break in a cell moves the rows below it.

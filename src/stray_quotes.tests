@@ -2,7 +2,7 @@ import ./exports { entries_in, good_row, parse, refusal, row_refusal, when_skipp
 import ./samples { entry, export, export_with_notes }
 
 fn runs_on(first: Int, last: Int) -> Text {
-  "{first}: the row runs on to line {last}, so a stray quote may be hiding rows"
+  "line {first}: the row runs on to line {last}, so a stray quote may be hiding rows"
 }
 
 test "rows that run together are refused, whichever column the quotes are in" {
@@ -30,7 +30,7 @@ test "a header that runs on is refused before its headings are checked" {
   expect refusal("\"site\nrack\"\n") == runs_on(1, 2)
 
   // A blank row isn't a header, even if it's the only row.
-  expect refusal("\"\n\"") == "1: the header has no site column"
+  expect refusal("\"\n\"") == "line 1: the header has no site column"
 }
 
 test "a row that runs on is refused after its cells are counted, and before they're read" {
@@ -38,7 +38,7 @@ test "a row that runs on is refused after its cells are counted, and before they
     `AMS,R1,A-1,1,1,front,"`,
     "AMS,R1,A-2,2,1,front,full",
     `AMS,R1,",3,1,front,full`,
-  ])) == "2: a row has a different number of cells than the header"
+  ])) == "line 2: a row has a different number of cells than the header"
 
   expect refusal(export([`LHR,R1,L-1,1,",front,full`, `LHR,R1,L-2,2,",front,full`]))
     == runs_on(2, 3)
@@ -47,7 +47,7 @@ test "a row that runs on is refused after its cells are counted, and before they
     "FRA,R1,F-1,0,1,front,full,",
     `FRA,R1,F-2,2,1,front,full,"`,
     `FRA,R1,F-3,3,1,front,full,"`,
-  ])) == "2: position must be a whole number from 1 up"
+  ])) == "line 2: position must be a whole number from 1 up"
 }
 
 test "a comment is refused only if it has several lines, and the row has the commas for two" {
@@ -74,7 +74,7 @@ test "below the header, a blank row of several lines needs the header's number o
     expect when_skipping(export([good_row, blank])) == "read [2]"
     expect row_refusal(blank) == "accepted"
   } else {
-    expect row_refusal(blank) == "3: a row has a different number of cells than the header"
+    expect row_refusal(blank) == "line 3: a row has a different number of cells than the header"
     expect when_skipping(export([good_row, blank])) == row_refusal(blank)
   }
 }
@@ -83,7 +83,7 @@ test "below the header, a blank row of several lines needs the header's number o
 // bad rows are skipped, each line has to be read or skipped, and not both.
 fn expect_no_hidden_row(text: Str, device_count: Size) {
   for skip_bad_rows in [false, true] {
-    found = parse(text, skip_bad_rows) catch _ { continue }
+    found = parse("ams.csv", text, skip_bad_rows) catch _ { continue }
     lines = found.entries.map(row => Int(row.line)) + found.skipped.map(row => Int(row.line))
     expect lines.sorted() == List.filled_by(device_count, i => i + 2)
     expect skip_bad_rows or (found.skipped.is_empty() and lines.is_sorted())

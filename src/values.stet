@@ -1,14 +1,13 @@
 // Reads the values in one row of an export, and says what makes a row bad.
 import csv
 import ./entries { Depth, Entry, Face, Mount, Span }
-import ./exports { InvalidExport }
 import ./names { Name, as_tag }
 import ./sheets { Column, Sheet }
 
 // Reads the sheet's current row. A row with several faults fails for the first that's checked.
 pub fn read_entry(sheet: Sheet) -> Entry {
   if not sheet.is_row_as_wide_as_header() {
-    fail invalid(sheet, "{csv.ErrorKind.wrong_cell_count.message()}")
+    fail sheet.bad_row("{csv.ErrorKind.wrong_cell_count.message()}")
   }
 
   Entry {
@@ -22,14 +21,14 @@ pub fn read_entry(sheet: Sheet) -> Entry {
 
 fn read_required_name(sheet: Sheet, column: Column) -> Name {
   written = cell_unless_ditto(sheet, column)
-  if written.is_empty() { fail invalid(sheet, "{column.name} is blank") }
+  if written.is_empty() { fail sheet.bad_row("{column.name} is blank") }
   Name(written)
 }
 
 // A ditto mark isn't read as the name above it, since the rows may have been sorted or filtered.
 fn cell_unless_ditto(sheet: Sheet, column: Column) -> Text {
   written = sheet.cell(column)
-  if written is "\"" | "“" | "”" { fail invalid(sheet, "{column.name} is a ditto mark") }
+  if written is "\"" | "“" | "”" { fail sheet.bad_row("{column.name} is a ditto mark") }
   written
 }
 
@@ -42,19 +41,15 @@ fn is_zero_unit(sheet: Sheet) -> Bool {
 fn read_mount(sheet: Sheet) -> Mount {
   Mount {
     span: Span.from_position(read_count(sheet, :position), read_count(sheet, :height))
-      else fail invalid(sheet, "position and height are too large"),
+      else fail sheet.bad_row("position and height are too large"),
     face: Face.from_name(sheet.cell(:face).lower_ascii())
-      else fail invalid(sheet, "face must be front or rear"),
+      else fail sheet.bad_row("face must be front or rear"),
     depth: Depth.from_name(sheet.cell(:depth).lower_ascii())
-      else fail invalid(sheet, "depth must be full or half"),
+      else fail sheet.bad_row("depth must be full or half"),
   }
 }
 
 fn read_count(sheet: Sheet, column: Column) -> Int {
   if sheet.cell(column).to_int() is some(count) and count >= 1 { return count }
-  fail invalid(sheet, "{column.name} must be a whole number from 1 up")
-}
-
-fn invalid(sheet: Sheet, reason: Str) -> InvalidExport {
-  InvalidExport { line: sheet.line(), reason }
+  fail sheet.bad_row("{column.name} must be a whole number from 1 up")
 }
