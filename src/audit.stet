@@ -17,13 +17,13 @@ import ./sources { Source }
 const files_at_once = 64
 
 // A file's devices arrive together, so a file that fails partway adds none.
-shared port Intake = mailbox.Mailbox<Export, ()>
+shared port Intake = mailbox.Mailbox<Frozen<Export>, ()>
 
-// How a file's task ended. A file that fails has no skipped rows.
-type Outcome = audited(skipped: List<BadRow>) | failed(FailedFile)
+// How a file's task ended.
+type Outcome = audited(Frozen<Export>) | failed(FailedFile)
 
 fn Outcome.skipped(self) -> List<BadRow> {
-  if self is :audited(rows) { rows } else { [] }
+  if self is :audited(export) { export.skipped } else { [] }
 }
 
 fn Outcome.failure(self) -> FailedFile? {
@@ -103,55 +103,42 @@ proof fn failures_keep_order(files: [Source], outcomes: [Outcome]) {
 // Returns a bad file's failure as a value, since failing would cancel the other files' tasks.
 fn submit(source: Source, skip_bad_rows: Bool) -> Outcome {
   // Either the inventory gets just what was loaded, or it gets nothing and the file is named.
-  claim if result is :audited(_) { mailbox.call returned _ }
+  claim before mailbox.call<Frozen<Export>, ()>(_, export, _) {
+    last load returned loaded and export == loaded
+  }
+
   claim if result is :failed(failure) {
     failure.file == source.file.text() and mailbox.call never called and load failed _
   }
 
+  // The export that the inventory got is handed back, for its skipped rows.
+  claim if result is :audited(export) {
+    (any mailbox.call<Frozen<Export>, ()>(_, sent, _) returned _ { sent == export })
+      and any load(_, skips) returned loaded { skips == skip_bad_rows and export == loaded }
+  }
+
   // A file counts as audited only if it has a device or a skipped row to show for it.
-  claim if result is :audited(skipped) {
-    any mailbox.call<Export, ()>(_, export, _) returned _ { export.devices.size + skipped.size > 0 }
-  }
-
-  // The rows that were skipped are handed back, and only if the rest of the file is audited.
-  claim if result is :audited(skipped) {
-    any load(_, skips) returned loaded { skips == skip_bad_rows and skipped == loaded.skipped }
-  }
-
-  claim before mailbox.call<Export, ()>(_, export, _) {
-    last load returned loaded and export == loaded.export
-  }
+  claim if result is :audited(export) { export.devices.size + export.skipped.size > 0 }
 
   name = source.file.text()
   logging.info("reading", [("file", "{name}")])
-  loaded = load(source, skip_bad_rows) catch FailedFile(failure) {
+  export = Frozen.of(load(source, skip_bad_rows)) catch FailedFile(failure) {
     logging.error("failed", [("file", "{name}"), ("reason", "{failure.reason}")])
     return :failed(failure)
   }
 
-  Loaded { export, skipped } = take loaded
-  count = export.devices.size
   mailbox.call(Intake, export) catch _ { panic("the intake is open until every file is done") }
-  logging.info("parsed", [("file", "{name}"), ("devices", "{count}")])
-  if not skipped.is_empty() {
-    logging.warn("skipped bad rows", [("file", "{name}"), ("rows", "{skipped.size}")])
+  logging.info("parsed", [("file", "{name}"), ("devices", "{export.devices.size}")])
+  if not export.skipped.is_empty() {
+    logging.warn("skipped bad rows", [("file", "{name}"), ("rows", "{export.skipped.size}")])
   }
 
-  :audited(skipped)
-}
-
-data Loaded { export: Export, skipped: List<BadRow> }
-
-fn Loaded.new(file: Str, rows: exports.Rows) -> Loaded {
-  claim result.export == Export(file, rows.entries)
-  claim result.skipped == rows.skipped
-
-  Loaded { export: Export(file, rows.entries), skipped: rows.skipped }
+  :audited(export)
 }
 
 // Other threads do both the reading and the parsing, so a slow or large file holds up no other.
-fn load(source: Source, skip_bad_rows: Bool) -> Loaded {
-  claim if succeeds { result.export.file == source.file.text() }
+fn load(source: Source, skip_bad_rows: Bool) -> Export {
+  claim if succeeds { result.file == source.file.text() }
   claim if fails FailedFile(failure) { failure.file == source.file.text() }
 
   // A file isn't refused without cause, and one that might be a repeat is always refused.
@@ -161,8 +148,7 @@ fn load(source: Source, skip_bad_rows: Bool) -> Loaded {
   claim if succeeds {
     any io.read_text(path, _) returned text {
       path.display() == source.file.path().display()
-        and result
-          == Loaded(source.file.text(), exports.parse(source.file.text(), text, skip_bad_rows))
+        and result == exports.parse(source.file.text(), text, skip_bad_rows)
     }
   }
 
@@ -176,6 +162,6 @@ fn load(source: Source, skip_bad_rows: Bool) -> Loaded {
     }
   }
 
-  parsed = cores.compute(() => Loaded(name, exports.parse(name, text, skip_bad_rows)))
+  parsed = cores.compute(() => exports.parse(name, text, skip_bad_rows))
   take parsed else panic("nothing cancels a parse, or gives it a deadline")
 }

@@ -6,30 +6,60 @@ import ./problems { BadRow, FailedFile }
 import ./sheets { Sheet }
 import ./values { read_entry }
 
-// All the devices of one file.
-pub type Export { pub readonly file: Text, pub readonly devices: List<Frozen<Device>> }
+// All that's audited of one file: its devices, and the bad rows that were skipped.
+pub type Export {
+  pub readonly file: Text,
+  pub readonly devices: List<Frozen<Device>>,
+  pub readonly skipped: List<BadRow>,
+}
   claim every device in @devices { device.file == @file }
   // A line tells a device from the others.
   claim @devices.all_distinct(device => device.entry.line)
 
-pub fn Export.new(file: Str, listed: [Entry]) -> Export {
-  require every i in 1..listed.size { listed[i - 1].line < listed[i].line }
-  claim result.file == file
-  claim result.devices == devices.assemble(file, listed).map(device => Frozen.of(device))
-  claim result.devices.is_empty() == listed.is_empty()
+// Every reason to refuse a file's text is a failure of this.
+pub fn parse(file: Str, text: Str, skip_bad_rows: Bool = false) -> Export {
+  claim fails == (read_rows failed _)
+  claim if fails FailedFile(failure) { failure.file == file }
+  claim if succeeds {
+    result.file == file and result.devices.size + result.skipped.size > 0
+  }
 
-  joined = devices.assemble(file, listed)
-  proof devices.have_own_lines(joined, listed)
-  var frozen = List<Frozen<Device>>()
-  for device in take joined { frozen.push(Frozen.of(device)) }
-  Export { file, devices: frozen }
+  // The devices are made from all the entries in the text, and no skipped row is lost.
+  claim if succeeds {
+    any read_rows(name, given, skips) returned rows {
+      (name, given, skips) == (file, text, skip_bad_rows)
+        and result.devices == devices.assemble(file, rows.entries).map(device => Frozen.of(device))
+        and result.skipped == rows.skipped
+    }
+  }
+
+  Export(file, read_rows(file, text, skip_bad_rows))
 }
 
 // Each row below the header that isn't blank is in one of these lists, in the order of its line.
-pub data Rows { entries: List<Entry>, skipped: List<BadRow> }
+data Rows { entries: List<Entry>, skipped: List<BadRow> }
+
+fn Export.new(file: Str, take rows: Rows) -> Export {
+  require every i in 1..rows.entries.size { rows.entries[i - 1].line < rows.entries[i].line }
+  claim result.file == file and result.skipped == rows.skipped
+  claim result.devices == devices.assemble(file, rows.entries).map(device => Frozen.of(device))
+  claim result.devices.is_empty() == rows.entries.is_empty()
+
+  joined = devices.assemble(file, rows.entries)
+  proof devices.have_own_lines(joined, rows.entries)
+  var frozen = List<Frozen<Device>>()
+  for device in take joined { frozen.push(Frozen.of(device)) }
+  Export { file, devices: frozen, skipped: take rows.skipped }
+}
 
 // Fails at the first line that's wrong and can't be skipped, or if there are no rows.
-pub fn parse(file: Str, text: Str, skip_bad_rows: Bool = false) -> Rows {
+fn read_rows(file: Str, text: Str, skip_bad_rows: Bool) -> Rows {
+  claim fails
+    == (Sheet.new failed _
+      or Sheet.next_row failed _
+      or (read_entry failed _ and not skip_bad_rows)
+      or read_entry never called)
+  claim if fails FailedFile(failure) { failure.file == file }
   claim if succeeds and not skip_bad_rows { result.skipped.is_empty() }
 
   // No row that was looked at is lost: it's an entry, or it's skipped, and not both.
@@ -43,6 +73,11 @@ pub fn parse(file: Str, text: Str, skip_bad_rows: Bool = false) -> Rows {
 
   claim if succeeds {
     result.entries.size + result.skipped.size == read_entry.calls.size
+  }
+
+  // Each skipped row is listed under its own file.
+  claim if succeeds {
+    every row in result.skipped { row.file == file }
   }
 
   // No device is put in a site or a rack, or given a tag, that only stands for another row's.

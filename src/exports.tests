@@ -1,9 +1,9 @@
 import tasks
 import ./samples { entry, export, invisible }
 
-pub fn parsed(file: Str, text: Str) -> Export { Export(file, parse(file, text).entries) }
-
-pub fn entries_in(text: Str) -> List<Entry> { parse("ams.csv", text).entries }
+pub fn entries_in(text: Str) -> List<Entry> {
+  read_rows("ams.csv", text, skip_bad_rows: false).entries
+}
 
 pub fn refusal(text: Str) -> Text {
   _ = entries_in(text) catch problem { return problem.reason }
@@ -14,10 +14,16 @@ pub fn row_refusal(row: Str) -> Text { refusal(export([good_row, row])) }
 
 // Gives the lines that are read and the rows that are skipped, or else why the file fails.
 pub fn when_skipping(text: Str) -> Text {
-  found = parse("ams.csv", text, skip_bad_rows: true) catch problem { return problem.reason }
+  found = read_rows("ams.csv", text, skip_bad_rows: true) catch problem { return problem.reason }
 
   skipped = found.skipped.map(row => ", skipped line {row.line}: {row.reason}")
   "read {found.entries.map(row => row.line)}{skipped.join("")}"
+}
+
+// The lines of the rows that are read, and of those that are skipped.
+pub fn lines_in(text: Str, skip_bad_rows: Bool) -> (List<Int>, List<Int>) {
+  found = read_rows("ams.csv", text, skip_bad_rows)
+  (found.entries.map(row => Int(row.line)), found.skipped.map(row => Int(row.line)))
 }
 
 pub const good_row = "AMS,R1,A,1,1,front,half"
@@ -93,7 +99,7 @@ test "the first problem that leaves the rows unclear fails the file, even after 
 
 // What's read from an export, or why it's refused.
 fn reading(text: Str) -> (List<Entry>, Text) {
-  (parse("ams.csv", text, skip_bad_rows: true).entries catch _ { [] }, when_skipping(text))
+  (read_rows("ams.csv", text, skip_bad_rows: true).entries catch _ { [] }, when_skipping(text))
 }
 
 test "no invisible character changes what's read, wherever it is in a cell's text" {

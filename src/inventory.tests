@@ -1,17 +1,16 @@
 import random
 import sim
 import tasks
-import ./exports { parsed }
 import ./model
 import ./samples { export }
 
-fn export_of(file: Str, rows: [Str]) -> Export { parsed(file, export(rows)) }
+fn export_of(file: Str, rows: [Str]) -> Export { exports.parse(file, export(rows)) }
 
 // An export for each of the model's files that has a row below its header.
 fn exports_of(text_of: fn(model.File) -> Text) -> List<Export> {
   model.File.all
     .filter(file => text_of(file).trim().lines().size > 1)
-    .map(file => parsed(file.name, text_of(file)))
+    .map(file => exports.parse(file.name, text_of(file)))
 }
 
 fn inventory_of(arrivals: [Export]) -> Inventory {

@@ -1,9 +1,9 @@
-import ./exports { good_row, parsed }
+import ./exports { good_row, parse }
 import ./samples { export }
 
 fn report_on(rows: [Str], failed: [FailedFile] = [], skipped: [BadRow] = []) -> Text {
   var stock = inventory.Inventory.new(), text = ""
-  stock.add(parsed("ams.csv", export(rows)))
+  stock.add(parse("ams.csv", export(rows)))
   report = Report {
     scope: :all_sites,
     files_read: 1,

@@ -9,11 +9,14 @@ import ./stray_quotes
 pub type Column = site | rack | asset_tag | position | height | face | depth
 
 // An export that's read a row at a time. `places` says where each Column is among a row's cells.
-pub type Sheet { file: Str, reader: csv.Reader, width: Size, places: List<Size> }
+pub type Sheet { pub readonly file: Str, reader: csv.Reader, width: Size, places: List<Size> }
 
 // Reads as far as the header. This doesn't use `csv.named_reader`, which refuses a blank row unless
 // it's as wide as the header.
 pub fn Sheet.new(file: Str, text: Str) -> Sheet {
+  claim if fails FailedFile(failure) { failure.file == file }
+  claim if succeeds { result.file == file }
+
   reader = find_header(file, text)
   width = reader.row.size
   check_not_run_together(file, reader, width)

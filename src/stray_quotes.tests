@@ -1,4 +1,4 @@
-import ./exports { entries_in, good_row, parse, refusal, row_refusal, when_skipping }
+import ./exports { entries_in, good_row, lines_in, refusal, row_refusal, when_skipping }
 import ./samples { entry, export, export_with_notes }
 
 fn runs_on(first: Int, last: Int) -> Text {
@@ -83,10 +83,10 @@ test "below the header, a blank row of several lines needs the header's number o
 // bad rows are skipped, each line has to be read or skipped, and not both.
 fn expect_no_hidden_row(text: Str, device_count: Size) {
   for skip_bad_rows in [false, true] {
-    found = parse("ams.csv", text, skip_bad_rows) catch _ { continue }
-    lines = found.entries.map(row => Int(row.line)) + found.skipped.map(row => Int(row.line))
+    (used, skipped) = lines_in(text, skip_bad_rows) catch _ { continue }
+    lines = used + skipped
     expect lines.sorted() == List.filled_by(device_count, i => i + 2)
-    expect skip_bad_rows or (found.skipped.is_empty() and lines.is_sorted())
+    expect skip_bad_rows or (skipped.is_empty() and lines.is_sorted())
   }
 }
 
