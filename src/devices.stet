@@ -1,6 +1,8 @@
 // A device has one entry, or two if it's full depth and its export lists both of its faces.
 import ./entries { Entry, Face, RackId, Unit }
 
+part specs/devices, proofs/devices
+
 // If the device has two entries, `entry` is its front.
 pub type Device {
   pub readonly file: Text,
@@ -10,17 +12,6 @@ pub type Device {
   // Joining two entries exempts them from the other checks, so nothing else may be joined.
   claim if @rear is some(rear) { belong_together(@entry, rear) }
 
-// Whether two entries could be the front and the rear of one device.
-spec fn belong_together(front: Entry, rear: Entry) -> Bool {
-  front.mount?.face == :front
-    and rear.mount?.face == :rear
-    and front.mount?.depth == :full
-    and rear.mount?.depth == :full
-    and front.rack_id() == rear.rack_id()
-    and front.tag?.key == rear.tag?.key
-    and (front.tag is not none or front.span() == rear.span())
-}
-
 // Turns one file's entries into devices, in no particular order.
 pub fn assemble(file: Str, listed: [Entry]) -> List<Device> {
   // Each entry ends up in exactly one device, and no device has any other.
@@ -28,26 +19,14 @@ pub fn assemble(file: Str, listed: [Entry]) -> List<Device> {
   claim every device in result { device.file == file }
 
   // A front and a rear that belong together are never both left single.
-  claim every a in result {
-    every b in result {
-      if a.rear is none and b.rear is none { not belong_together(a.entry, b.entry) }
-    }
-  }
+  claim honors_partners(result, :anywhere)
 
   // If they agree, at least one of them is in a device whose faces agree. So no mismatch comes from
   // crossing the faces of sound devices.
-  claim every a in result {
-    every b in result {
-      if agree(a.entry, b.rear else b.entry) { is_sound_pair(a) or is_sound_pair(b) }
-    }
-  }
+  claim honors_partners(result, :same_units)
 
   // If they're at one position, at least one of them is joined to a face at that position.
-  claim every a in result {
-    every b in result {
-      if are_level(a.entry, b.rear else b.entry) { is_level_pair(a) or is_level_pair(b) }
-    }
-  }
+  claim honors_partners(result, :same_position)
 
   // The faces that are most alike are joined first, so that two devices which share a tag and a
   // rack aren't crossed with each other.
@@ -73,70 +52,8 @@ pub fn assemble(file: Str, listed: [Entry]) -> List<Device> {
   devices
 }
 
-// Entries on different lines make devices on different lines.
-pub proof fn have_own_lines(devices: [Device], listed: [Entry]) {
-  require every entry: Entry { holders(devices, entry) == listed.count_of(entry) }
-  require listed.all_distinct(entry => entry.line)
-  claim devices.all_distinct(device => device.entry.line)
-
-  prove every entry in listed { listed.count_of(entry) == 1 }
-}
-
-// The usual case: a front and a rear that have no other partner in their file become one device. So
-// they aren't taken for a duplicate, and a mismatch between them isn't missed.
-pub proof fn only_partners_are_joined(file: Str, listed: [Entry], front: Entry, rear: Entry) {
-  require listed.has(front), listed.has(rear), belong_together(front, rear)
-  require every other in listed {
-    (other == front or not belong_together(other, rear))
-      and (other == rear or not belong_together(front, other))
-  }
-
-  claim if assemble(file, listed) returns devices {
-    any device in devices { device.entry == front and device.rear == rear }
-  }
-
-  if assemble(file, listed) returns devices {
-    prove every device in devices {
-      holders(devices, device.entry) > 0 and listed.has(device.entry)
-    }
-
-    prove every device in devices {
-      if device.rear is some(r) { holders(devices, r) > 0 and listed.has(r) }
-    }
-  }
-}
-
-spec fn agree(front: Entry, rear: Entry) -> Bool {
-  belong_together(front, rear) and front.span() == rear.span()
-}
-
-spec fn is_sound_pair(device: Device) -> Bool {
-  device.rear is some(rear) and rear.span() == device.entry.span()
-}
-
-spec fn are_level(front: Entry, rear: Entry) -> Bool {
-  belong_together(front, rear) and front.span()?.bottom == rear.span()?.bottom
-}
-
-spec fn is_level_pair(device: Device) -> Bool {
-  device.rear is some(rear) and rear.span()?.bottom == device.entry.span()?.bottom
-}
-
-// How many of the devices have this entry.
-spec fn holders(devices: [Device], entry: Entry) -> Int {
-  devices.count(device => device.entry == entry or device.rear == entry)
-}
-
 // How alike a front and a rear have to be for one step to join them.
 type Likeness = same_units | same_position | anywhere
-
-spec fn are_alike(front: Entry, rear: Entry, likeness: Likeness) -> Bool {
-  match likeness {
-    :same_units => front.span() == rear.span()
-    :same_position => front.span()?.bottom == rear.span()?.bottom
-    :anywhere => true
-  }
-}
 
 // Adds a device for each front and rear that it can join. Returns the entries that are left, in the
 // order of their lines.
@@ -193,20 +110,6 @@ fn join_key(entry: Entry, likeness: Likeness) -> (RackId, Text?, Unit?, Unit?)? 
   (entry.rack_id(), entry.tag?.key, bottom, top)
 }
 
-spec fn has_no_pair(listed: [Entry], likeness: Likeness) -> Bool {
-  every a in listed {
-    every b in listed { not belong_together(a, b) or not are_alike(a, b, likeness) }
-  }
-}
-
-spec fn is_joined_from(device: Device, file: Str, listed: [Entry], likeness: Likeness) -> Bool {
-  device.file == file
-    and listed.has(device.entry)
-    and device.rear is some(rear)
-    and listed.has(rear)
-    and are_alike(device.entry, rear, likeness)
-}
-
 // Joins the first full-depth front with the first full-depth rear, the second with the second, and
 // so on. Returns the entries that are left.
 fn pair_faces(file: Str, group: [Entry], edit devices: List<Device>) -> List<Entry> {
@@ -245,11 +148,6 @@ fn pair_faces(file: Str, group: [Entry], edit devices: List<Device>) -> List<Ent
 
 pub fn Device.has_mismatched_faces(self) -> Bool {
   @rear is some(rear) and rear.span() != @entry.span()
-}
-
-// If a device's faces disagree, either may be right, so both count.
-pub spec fn Device.occupies(self, unit: Int, face: Face) -> Bool {
-  @entry.occupies(unit, face) or (@rear is some(rear) and rear.occupies(unit, face))
 }
 
 // Whether two devices would need the same space if they were in one rack.
