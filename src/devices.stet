@@ -76,7 +76,7 @@ fn join_faces(
 
   var left = List<Entry>()
   groups = listed.group_by(entry => join_key(entry, likeness))
-  for _, group in groups {
+  for key, group in groups {
     invariant every entry: Entry {
       holders(devices, entry) + left.count_of(entry)
         == holders(old devices, entry)
@@ -92,27 +92,38 @@ fn join_faces(
       (old devices).has(device) or is_joined_from(device, file, listed, likeness)
     }
 
-    left.append(pair_faces(file, group, edit devices))
+    if key is none {
+      left.extend(group)
+    } else {
+      left.append(pair_faces(file, group, edit devices))
+    }
   }
 
   left.sort_by(entry => entry.line)
   left
 }
 
-// Entries that can be joined have the same key. One that isn't full depth never can, and has none.
-fn join_key(entry: Entry, likeness: Likeness) -> (RackId, Text?, Unit?, Unit?)? {
+// What two faces have to share for one step to join them. A unit that needn't match is none.
+data JoinKey { rack: RackId, tag_key: Text?, bottom: Unit?, top: Unit? }
+
+// An entry that isn't full depth is never joined, and has no key.
+fn join_key(entry: Entry, likeness: Likeness) -> JoinKey? {
   if entry.mount?.depth != :full { return none }
 
   // Without a tag, nothing says that entries on different units are one device.
   needed = if entry.tag is none { Likeness.same_units } else { likeness }
-  bottom = if needed == :anywhere { none } else { entry.span()?.bottom }
-  top = if needed == :same_units { entry.span()?.top } else { none }
-  (entry.rack_id(), entry.tag?.key, bottom, top)
+  JoinKey {
+    rack: entry.rack_id(),
+    tag_key: entry.tag?.key,
+    bottom: if needed == :anywhere { none } else { entry.span()?.bottom },
+    top: if needed == :same_units { entry.span()?.top } else { none },
+  }
 }
 
-// Joins the first full-depth front with the first full-depth rear, the second with the second, and
-// so on. Returns the entries that are left.
+// Joins a group's first front with its first rear, the second with the second, and so on. Returns
+// the entries that are left.
 fn pair_faces(file: Str, group: [Entry], edit devices: List<Device>) -> List<Entry> {
+  proved require every entry in group { entry.mount?.depth == :full }
   proved require every a in group {
     every b in group { join_key(a, :anywhere) == join_key(b, :anywhere) }
   }
@@ -143,7 +154,7 @@ fn pair_faces(file: Str, group: [Entry], edit devices: List<Device>) -> List<Ent
     devices.push(Device { file, entry: fronts[i], rear: rears[i] })
   }
 
-  group.filter(entry => entry.mount?.depth != :full) + fronts[pairs..] + rears[pairs..]
+  fronts[pairs..] + rears[pairs..]
 }
 
 pub fn Device.has_mismatched_faces(self) -> Bool {
