@@ -5,7 +5,7 @@ import ./exports { Export }
 import ./names { Name }
 import ./overlaps
 
-part specs/inventory, proofs/order
+part specs/inventory, proofs/overlaps, proofs/order
 
 pub type Inventory {
   files: Set<Text> = Set(),
@@ -161,37 +161,7 @@ fn overlaps_in(rack: [Frozen<Device>]) -> List<Overlap> {
   rising = rack.sorted_by(device => device.order_in_rack())
   pairs = overlaps.find(rising)
   found = pairs.map(((lower, upper)) => Overlap { lower: rising[lower], upper: rising[upper] })
-  prove rising.all_distinct(device => place_of(device))
-  prove every overlap in found {
-    rack.has(overlap.lower)
-      and rack.has(overlap.upper)
-      and must_report(overlap.lower, overlap.upper)
-  }
-
-  prove every pair in pairs {
-    found.any(overlap => is_between(overlap, rising[pair.0], rising[pair.1]))
-  }
-
-  prove every i in 0..rising.size {
-    every j in i + 1..rising.size {
-      if rising[i].conflicts_with(rising[j]) {
-        found.any(overlap => is_between(overlap, rising[i], rising[j]))
-      }
-    }
-  }
-
-  prove every a in rack {
-    every b in rack {
-      if must_report(a, b) { found.any(overlap => is_between(overlap, a, b)) }
-    }
-  }
-
-  prove every i in 0..found.size {
-    every j in 0..i { not is_between(found[i], found[j].lower, found[j].upper) }
-  }
-
-  proof each_pair_once(found, rack)
-
+  proof pairs_are_the_overlaps(rack, rising, pairs, found)
   found
 }
 
@@ -219,24 +189,4 @@ fn Inventory.mismatches(self, scope: Scope) -> List<Frozen<Device>> {
   }
 
   found.sorted_by(device => device.order_in_report())
-}
-
-proof fn each_pair_once(found: [Overlap], rack: [Frozen<Device>]) {
-  require every overlap in found {
-    rack.has(overlap.lower)
-      and rack.has(overlap.upper)
-      and must_report(overlap.lower, overlap.upper)
-  }
-
-  require every a in rack {
-    every b in rack {
-      if must_report(a, b) { found.any(overlap => is_between(overlap, a, b)) }
-    }
-  }
-
-  require every i in 0..found.size {
-    every j in 0..i { not is_between(found[i], found[j].lower, found[j].upper) }
-  }
-
-  claim are_the_overlaps(found, rack, :all_sites)
 }

@@ -7,13 +7,7 @@ pub fn find(rack: [Frozen<Device>]) -> List<(Size, Size)> {
     every j in i..rack.size { rack[i].lowest_unit() <= rack[j].lowest_unit() }
   }
 
-  // Every conflict is found, nothing else is, and none is found twice.
-  claim every i in 0..rack.size { has_conflicts_of(result, rack, i, rack.size) }
-  claim every pair in result {
-    pair.0 < pair.1 < rack.size and rack[pair.0].conflicts_with(rack[pair.1])
-  }
-
-  claim has_no_repeats(result)
+  claim are_the_conflicts(result, rack)
 
   var pairs = List<(Size, Size)>()
   for lower in 0..rack.size {
@@ -33,6 +27,15 @@ pub fn find(rack: [Frozen<Device>]) -> List<(Size, Size)> {
   }
 
   pairs
+}
+
+// Every conflict is found, nothing else is, and none is found twice.
+pub spec fn are_the_conflicts(pairs: [(Size, Size)], rack: [Frozen<Device>]) -> Bool {
+  (every i in 0..rack.size { has_conflicts_of(pairs, rack, i, rack.size) })
+    and (every pair in pairs {
+      pair.0 < pair.1 < rack.size and rack[pair.0].conflicts_with(rack[pair.1])
+    })
+    and has_no_repeats(pairs)
 }
 
 // Whether `pairs` has each conflict between `lower` and a later device that comes before `end`.
