@@ -139,7 +139,7 @@ test "a file whose rows are unclear fails even when skipping, and has no skipped
       `AMS,R1,A-2,2,1,front,"`,
       `AMS,R1,",3,1,front,full`,
     ]))
-    write_file("ditto.csv", export_with_notes([
+    write_file("quotes.csv", export_with_notes([
       "FRA,R1,F-1,0,1,front,full,",
       `FRA,R1,F-2,2,1,front,full,"`,
       `FRA,R1,F-3,3,1,front,full,"`,
@@ -151,13 +151,13 @@ test "a file whose rows are unclear fails even when skipping, and has no skipped
       `MAD,R1,M-3,3,1,front,full,19" shelf`,
     ]))
     write_file("only.csv", export(["OSL,R1,O-1,1.5,1,front,full"]))
-    ran = run_command("--skip-bad-rows count.csv ditto.csv head.csv inch.csv only.csv")
+    ran = run_command("--skip-bad-rows count.csv quotes.csv head.csv inch.csv only.csv")
     expect ran.stdout == """
       Skipped: only.csv: line 2: position must be a whole number from 1 up
       Not audited: count.csv: line 3: a row has a different number of cells than the header
-      Not audited: ditto.csv: line 3: the row runs on to line 4, so a stray quote may be hiding rows
       Not audited: head.csv: line 1: the header has no depth column
       Not audited: inch.csv: line 4: an unquoted cell contains a quote
+      Not audited: quotes.csv: line 3: the row runs on to line 4, so a stray quote may be hiding rows
       Audited 0 devices in 1 file: {nothing_found} 1 row skipped. 4 files failed.
 
       """

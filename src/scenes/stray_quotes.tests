@@ -3,7 +3,7 @@ import server/scenarios { run_command, write_file }
 import ../main { play }
 import ../samples { export, export_with_notes, nothing_found }
 
-test "two ditto marks don't hide the rows between them" with scenarios {
+test "two stray quotes don't hide the rows between them" with scenarios {
   play(() => {
     write_file("ams.csv", export_with_notes([
       "AMS,R1,A-1,1,1,front,full,spare",
