@@ -1,8 +1,8 @@
 #!/usr/bin/env python3
-# Compares the whole report on a large, untidy estate with one that's worked out here from NOTES.md.
-# The model in src/ only sees a few tidy rows. This has a tag on over a thousand devices, racks with
-# hundreds of devices from many files, and more failed files than are read at once. It's audited
-# with and without --skip-bad-rows, and for single sites.
+# Compares the whole report on a large, untidy estate with one that's worked out here from the rules
+# in README.md and NOTES.md. The model in src/ only sees a few tidy rows. This has a tag on over a
+# thousand devices, racks with hundreds of devices from many files, and more failed files than are
+# read at once. It's audited with and without --skip-bad-rows, and for single sites.
 import csv
 import itertools
 import os
@@ -12,9 +12,12 @@ from collections import defaultdict, namedtuple
 
 COLUMNS = ["site", "rack", "asset_tag", "position", "height", "face", "depth", "notes"]
 Row = namedtuple("Row", ["file", "line", *COLUMNS])
+# What an audit should make of one file. Each skipped row is a line and a reason.
+Export = namedtuple("Export", ["file", "rows", "skipped", "failure"], defaults=[(), (), None])
+NO_ROWS = "there are no rows below the header"
 PLACEHOLDERS = ["N/A", "#N/A", "NA", "none", "null", "unknown", "TBD", "-", "?"]
 CUT_SHORT = "cut,short\n"
-DITTO_MARKS = 'a,b,c,",e,f,g,h\n' * 2
+STRAY_QUOTES = 'a,b,c,",e,f,g,h\n' * 2
 TYPOS = [
     ({"site": ""}, "site is blank"),
     ({"rack": ""}, "rack is blank"),
@@ -71,7 +74,7 @@ def write_export(file, rows, typo_rate, ending):
             if rng.random() < typo_rate:
                 typo, reason = rng.choice(TYPOS)
                 cells.update(typo)
-                bad.append((file, line, reason))
+                bad.append((line, reason))
             else:
                 placed.append(Row(file, line, **row))
             out.writerow(f"{cells[column]}{' ' * rng.randrange(2)}" for column in columns)
@@ -131,7 +134,8 @@ def finding(heading, *devices):
     yield ""
 
 
-def report(rows, skipped, problems, site=None):
+def report(exports, site):
+    rows = [row for export in exports for row in export.rows]
     devices = sorted(join(rows), key=lambda d: (rack(d[0]), lowest_unit(d), d[0][:2]))
     tags = grouped(devices, lambda device: device[0].asset_tag.lower())
     duplicates = [tags[tag] for tag in sorted(tags) if tag and len(tags[tag]) > 1]
@@ -152,8 +156,8 @@ def report(rows, skipped, problems, site=None):
         overlaps = [pair for pair in overlaps if here.issuperset(pair)]
         mismatches = [device for device in mismatches if device in here]
 
-    failures = [(file, f"line {line}: {reason}") for file, line, reason in problems]
-    failures += [(file, "there are no rows below the header") for file in empty_files]
+    skipped = [(export.file, *row) for export in exports for row in export.skipped]
+    failures = [(export.file, export.failure) for export in exports if export.failure]
     skips = f" {len(skipped):,} rows skipped." if skipped else ""
     return [
         *(line for d in duplicates for line in finding(f"Duplicate tag {d[0][0].asset_tag}", *d)),
@@ -162,16 +166,18 @@ def report(rows, skipped, problems, site=None):
         *(f"Skipped: {file}: line {line}: {reason}" for file, line, reason in sorted(skipped)),
         *(f"Not audited: {file}: {reason}" for file, reason in sorted(failures)),
         *([] if devices else [f"No devices{at_site}"]),
-        f"Audited {len(devices):,} devices{at_site} in {len(files) - len(failures)} files: "
+        f"Audited {len(devices):,} devices{at_site} in {len(exports) - len(failures)} files: "
         f"{len(duplicates):,} duplicate tags, {len(overlaps):,} overlaps, "
         f"{len(mismatches):,} face mismatches.{skips} {len(failures)} files failed.",
     ]
 
 
-def check(options, expected):
+def check(exports, options, site=None):
+    expected = report(exports, site)
+    files = [export.file for export in exports]
     for _ in range(3):
         rng.shuffle(files)
-        command = [os.environ["PROGRAM"], *options, *files]
+        command = [os.environ["PROGRAM"], *(["--site", site] if site else []), *options, *files]
         audit = subprocess.run(command, capture_output=True, encoding="utf-8", timeout=120)
         assert audit.returncode == 2, audit.stderr
         lines = itertools.zip_longest(audit.stdout.splitlines(), expected)
@@ -179,32 +185,36 @@ def check(options, expected):
             assert got == wanted, f"line {number + 1} of the report is {got!r}, and not {wanted!r}"
 
 
-files = [f"{n}.csv" for n in range(200)]
-empty_files = []
-tidy_rows, first_problems = [], []  # without the option
-rows, skipped, unclear = [], [], []  # with it
-for n, file in enumerate(files):
-    ending = {1: CUT_SHORT, 4: DITTO_MARKS}.get(n % 6, "")
+# Writes the nth export, and returns what an audit should make of it without and with skipping.
+def write_numbered(n):
+    file = f"{n}.csv"
+    ending = {1: CUT_SHORT, 4: STRAY_QUOTES}.get(n % 6, "")
     typo_rate = 0.2 if ending and n % 4 < 2 else 0
     placed, bad, end = write_export(file, random_rows(n == 0), typo_rate, ending)
-    if ending == DITTO_MARKS:
-        reason = f"the row runs on to line {end + 1}, so a stray quote may be hiding rows"
-        unclear.append((file, end, reason))
-        first_problems.append(min([*bad, unclear[-1]]))
-        continue
     if ending == CUT_SHORT:
-        bad.append((file, end, "a row has a different number of cells than the header"))
-        first_problems.append(bad[0])
-    elif placed:
-        tidy_rows += placed
-    else:
-        empty_files.append(file)
-    rows += placed
-    skipped += bad
+        bad.append((end, "a row has a different number of cells than the header"))
 
-assert len(first_problems) > 64 and len(skipped) > 100 and empty_files
-check([], report(tidy_rows, [], first_problems))
-check(["--skip-bad-rows"], report(rows, skipped, unclear))
-check(["--site", "SITE1"], report(tidy_rows, [], first_problems, "SITE1"))  # and not Site10
+    if ending == STRAY_QUOTES:
+        reason = f"the row runs on to line {end + 1}, so a stray quote may be hiding rows"
+        skipping = Export(file, failure=f"line {end}: {reason}")
+    elif placed or bad:
+        skipping = Export(file, rows=placed, skipped=bad)
+    else:
+        skipping = Export(file, failure=NO_ROWS)
+
+    if not bad:
+        return skipping, skipping
+    line, reason = bad[0]
+    return Export(file, failure=f"line {line}: {reason}"), skipping
+
+
+strict, skipping = zip(*map(write_numbered, range(200)))
+assert sum(export.failure not in (None, NO_ROWS) for export in strict) > 64
+assert sum(len(export.skipped) for export in skipping) > 100
+assert any(export.failure == NO_ROWS for export in strict)
+
+check(strict, [])
+check(skipping, ["--skip-bad-rows"])
+check(strict, [], site="SITE1")  # and not Site10
 for site in ["zürich", "Site"]:
-    check(["--site", site, "--skip-bad-rows"], report(rows, skipped, unclear, site))
+    check(skipping, ["--skip-bad-rows"], site)
