@@ -26,17 +26,15 @@
 
 ## Other rules
 
-### Names and options
-- Sites, racks, tags, headings, faces and depths are compared without regard to case or to spaces
-  at either end. An accented letter may be typed as one character or two.
+### Options
 - A `--site` NAME that's only spaces and invisible characters is blank. A second `--site` is refused
   even if it names the same site, though `--skip-bad-rows` may be repeated.
 
 ### Reading an export
 - A header that repeats one of the seven columns fails its file. Other headings may repeat. A file
   with nothing in it, or only blank rows, fails for its lack of a header.
-- A row whose cells are all blank passes in silence, even above the header. On one line, it may have
-  any number of cells. Below the header, a placeholder in the tag's column leaves a row blank.
+- Blank rows may come above the header too, and one on a single line may have any number of cells.
+  Below the header, a placeholder in the tag's column leaves a row blank.
 - Positions and heights are whole units, so a half-unit position makes a bad row, and so do a
   position and height that are too large. Zero-unit gear's 0 is read as any whole number is, so `00`
   will do, and `0.0` and `0U` won't.
