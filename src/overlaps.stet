@@ -13,6 +13,7 @@ pub fn find(rack: [Frozen<Device>]) -> List<(Size, Size)> {
   for lower in 0..rack.size {
     top = rack[lower].highest_unit() else continue
     for upper in lower + 1..rack.size {
+      // The devices further down have all of their conflicts already.
       invariant every i in 0..lower { has_conflicts_of(pairs, rack, i, rack.size) }
 
       // With the `break` below, this is why stopping early misses nothing.
