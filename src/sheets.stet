@@ -74,6 +74,8 @@ fn find_header(file: Str, text: Str) -> csv.Reader {
 // but no cell is the tag until the header has been read.
 fn is_blank(row: [Text], tag_place: Size?) -> Bool {
   for place, cell in row {
+    if cell.is_empty() { continue }  // This is most cells of a blank row, and saves tidying them.
+
     written = tidy(cell)
     is_empty = if place == tag_place { as_tag(written) is none } else { written.is_empty() }
     if not is_empty { return false }
