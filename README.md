@@ -79,7 +79,7 @@ An export is UTF-8 CSV with a header. It needs these columns, in any order, and 
 
 Headings and values are compared without regard to case, or to spaces at either end. An accented
 letter may be typed as one character or two. Blank rows pass in silence, but an export with no other
-rows below its header fails, whatever the options.
+rows below its header fails with `there are no rows below the header`, whatever the options.
 
 A full-depth device may have one row, or a row for each face with the same site, rack and tag.
 
@@ -149,9 +149,9 @@ U+2060 to U+2069, and U+FEFF. A no-break space (U+00A0) there is read and shown 
 File names stay as they are.
 
 **A ditto mark** makes a row bad, even for zero-unit gear, if it's all that the site, rack or tag
-holds. That's `"`, which a spreadsheet saves as `""""`, or `“` or `”`. The report gives a reason
-such as `rack is a ditto mark`. `19"` is a name, and a quoted ditto mark in a column of notes is
-fine.
+holds apart from spaces at either end. That's `"`, which a spreadsheet saves as `""""`, or `“` or
+`”`. The report gives a reason such as `rack is a ditto mark`. `19"` is a name, and a quoted ditto
+mark in a column of notes is fine.
 
 **Two stray quotes** look just like a quoted cell that runs over several lines, and would hide the
 rows between them. So a row of several lines, even the header, fails its file if its cells hold as
@@ -190,8 +190,8 @@ NOTES.md has the finer rules.
 The proofs start from the rows as they were read, and end with the findings and the exit code.
 Within those bounds, these rules are **proved** for every input:
 
-- Each row that's read is in exactly one device. Two rows are one device only if they're a matching
-  front and rear, and such a pair is always joined if neither matches another row.
+- Each row that's used is in exactly one device. Two rows are one device only if they're a matching
+  full-depth front and rear, and such a pair is always joined if neither matches another row.
 - Every duplicate tag, overlap and mismatch among those devices is found once, and nothing else is.
   With `--site`, that goes for the findings of that site.
 - The findings, their order and the count of devices are the same whatever order the files finish
@@ -206,14 +206,14 @@ The proofs rest on three facts that are **checked on every run,** which stops wi
 false. A file's rows are in the order of their lines, no file is added twice, and the audited and
 failed files add up to the number that were to be read.
 
-The rest is **only tested,** and the proved rules rely on it:
+Apart from some smaller claims, the rest is **only tested,** and the proved rules rely on it:
 
 - The tests cover reading the CSV, giving each row its line, and deciding which rows are blank,
   zero-unit or bad. That includes the guard against stray quotes.
 - They cover whether two names are the same, with placeholders and pasted text, and whether two
   paths lead to the same file.
-- They cover which front gets which rear when there's a choice. It's proved only that of two at the
-  same position, or on the same units, at least one is joined to such a face.
+- They cover which front gets which rear when there's a choice. Of two that are at the same
+  position, or on the same units, it's proved that at least one is joined to such a face.
 - They cover gathering every file's devices, and naming the right files as failed. Simulations make
   reads fail and reorder the tasks.
 - They cover the report's wording, with each site, rack and line, and that findings give the exit
