@@ -4,7 +4,7 @@ import unicode
 // The name of a site, a rack or an asset tag. It's shown as it was written, and compared by `key`.
 pub type Name { pub readonly written: Text, pub readonly key: Text }
 
-pub fn Name.new(written: Str) -> Name { Name { written, key: unicode.name_key(written) } }
+pub fn Name.new(take written: Text) -> Name { Name { key: unicode.name_key(written), written } }
 
 // The text of a cell, or of --site, as it's compared and shown.
 pub fn tidy(value: Str) -> Text {
@@ -31,7 +31,7 @@ pub fn without_pasted(value: Str) -> Text {
 const placeholders: List<Text> = ["n/a", "#n/a", "na", "none", "null", "unknown", "tbd", "-", "?"]
 
 // Returns none for a blank or a placeholder.
-pub fn as_tag(written: Str) -> Name? {
+pub fn as_tag(take written: Text) -> Name? {
   tag = Name(written)
-  if written.is_empty() or placeholders.has(tag.key) { none } else { tag }
+  if tag.written.is_empty() or placeholders.has(tag.key) { none } else { tag }
 }
